@@ -1,0 +1,20 @@
+# Notes
+
+## Open questions
+- SPEC.md doesn't say which member of a circle the fallback leaves out. Any one would keep the rest
+  stable. For now it's the one who chases the circle's lowest-numbered member, so the same rankings
+  always leave out the same people. A caller who wants a lottery has to shuffle the members first.
+
+## Rules that must always hold
+1. I'm only paired with someone whom I ranked, and who ranked me.
+2. I have at most one partner, and I'm my partner's partner.
+3. No two included members would both rather have each other than what they got.
+4. We're only told that it's impossible when no stable pairing exists, and we're shown an odd circle
+   in which each of us prefers the next member to the one before.
+5. The fallback leaves out exactly one member of each circle, and is stable among everyone else.
+6. Well-formed rankings always get an answer, and a mistake in them is reported and never guessed at.
+
+## Other rules
+- Having any acceptable partner is better than having none.
+- Ranking someone who doesn't rank you back isn't a mistake. The two of you are just never paired.
+- It's a mistake to rank yourself, a stranger, or the same member twice.
