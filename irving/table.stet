@@ -1,0 +1,53 @@
+// Irving's table, which has a shortlist of the partners that each member could still end up with.
+//
+// Nothing is ever removed from a list. A member prunes theirs by moving `last` up, and whoever was
+// cut off finds that out on reaching the entry. So all the markers only move one way, and the whole
+// algorithm takes time in proportion to the size of the rankings.
+
+import ./group { Choice }
+
+// Each marker is a rank in that member's own ranking.
+pub type Table {
+  choices: List<List<Choice>>,
+  // Whom the member has proposed to. It's past the end if everyone has refused them.
+  first: List<Size>,
+  // Whose proposal the member holds. It's past the end if they hold none.
+  last: List<Size>,
+}
+
+// Runs the first phase. Each member proposes down their ranking, and each holds on to the best
+// proposal that they've had, until everyone is held or has nobody left to ask.
+pub fn after_proposals(take choices: List<List<Choice>>) -> Table {
+  size = choices.size
+  last: List<Size> = choices.map(ranking => ranking.size)
+  var table = Table { choices, first: List.filled(size, Size(0)), last }
+  for newcomer in 0..size {
+    var proposer: Size? = newcomer
+    while proposer is some(member) { proposer = table.propose(member) }
+  }
+
+  table
+}
+
+// Has a member propose to their best choice who doesn't refuse. Returns whoever that displaces.
+fn Table.propose(edit self, member: Size) -> Size? {
+  while @has_first(member) and @is_refused(member, @first[member]) { @first[member] += 1 }
+  if not @has_first(member) { return none }
+
+  choice = @choices[member][@first[member]]
+  displaced = if @holds_proposal(choice.member) { some(@last_choice(choice.member)) } else { none }
+  @last[choice.member] = choice.rank_back
+  displaced
+}
+
+// Whether a member's choice at this rank holds someone better, or never ranked them.
+fn Table.is_refused(self, member: Size, rank: Size) -> Bool {
+  choice = @choices[member][rank]
+  choice.rank_back > @last[choice.member]
+}
+
+fn Table.has_first(self, member: Size) -> Bool { @first[member] < @choices[member].size }
+
+fn Table.holds_proposal(self, member: Size) -> Bool { @last[member] < @choices[member].size }
+
+fn Table.last_choice(self, member: Size) -> Size { @choices[member][@last[member]].member }
