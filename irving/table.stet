@@ -4,6 +4,8 @@
 // cut off finds that out on reaching the entry. So all the markers only move one way, and the whole
 // algorithm takes time in proportion to the size of the rankings.
 
+part rotations
+
 import ./group { Choice }
 
 // Each marker is a rank in that member's own ranking.
@@ -11,6 +13,8 @@ pub type Table {
   choices: List<List<Choice>>,
   // Whom the member has proposed to. It's past the end if everyone has refused them.
   first: List<Size>,
+  // How far the search for a second choice has got. Everyone between `first` and it has refused.
+  second: List<Size>,
   // Whose proposal the member holds. It's past the end if they hold none.
   last: List<Size>,
 }
@@ -19,8 +23,9 @@ pub type Table {
 // proposal that they've had, until everyone is held or has nobody left to ask.
 pub fn after_proposals(take choices: List<List<Choice>>) -> Table {
   size = choices.size
+  top = List.filled(size, Size(0))
   last: List<Size> = choices.map(ranking => ranking.size)
-  var table = Table { choices, first: List.filled(size, Size(0)), last }
+  var table = Table { choices, first: top, second: top, last }
   for newcomer in 0..size {
     var proposer: Size? = newcomer
     while proposer is some(member) { proposer = table.propose(member) }
@@ -49,5 +54,11 @@ fn Table.is_refused(self, member: Size, rank: Size) -> Bool {
 fn Table.has_first(self, member: Size) -> Bool { @first[member] < @choices[member].size }
 
 fn Table.holds_proposal(self, member: Size) -> Bool { @last[member] < @choices[member].size }
+
+fn Table.has_second(self, member: Size) -> Bool { @first[member] < @last[member] }
+
+fn Table.first_choice(self, member: Size) -> Size { @choices[member][@first[member]].member }
+
+fn Table.second_choice(self, member: Size) -> Size { @choices[member][@second[member]].member }
 
 fn Table.last_choice(self, member: Size) -> Size { @choices[member][@last[member]].member }

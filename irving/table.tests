@@ -39,3 +39,23 @@ test "a displaced member proposes again, and may displace another" {
   expect proposals([[3, 4], [4, 5], [3], [2, 0], [0, 1], [1]]).shortlists()
     == [[4], [5], [3], [2], [0], [1]]
 }
+
+fn reduced(rankings: [List<Int>]) -> List<List<Int>> {
+  var table = proposals(rankings)
+  table.eliminate_rotations()
+  table.shortlists()
+}
+
+test "eliminating rotations leaves Irving's example in pairs" {
+  expect reduced(irvings_six) == [[5], [2], [1], [4], [3], [0]]
+}
+
+test "an even circle is split into pairs" {
+  expect reduced([[1, 3], [2, 0], [3, 1], [0, 2]]) == [[3], [2], [1], [0]]
+}
+
+test "an odd circle is left as it is" {
+  size = each(3, 5, 7)
+  circle: List<List<Int>> = List.filled_by(size, at => [(at + 1) % size, (at + size - 1) % size])
+  expect reduced(circle) == circle
+}
