@@ -34,6 +34,13 @@ pub fn after_proposals(take choices: List<List<Choice>>) -> Table {
   table
 }
 
+// Returns whom each member has proposed to, or the member themself if everyone has refused them.
+pub fn Table.chases(self) -> List<Int> {
+  List.filled_by(@choices.size, member => {
+    if @has_first(member) { Int(@first_choice(member)) } else { member }
+  })
+}
+
 // Has a member propose to their best choice who doesn't refuse. Returns whoever that displaces.
 fn Table.propose(edit self, member: Size) -> Size? {
   while @has_first(member) and @is_refused(member, @first[member]) { @first[member] += 1 }
