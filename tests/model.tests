@@ -1,0 +1,162 @@
+// Compares the package with a search of every pairing. This is written from SPEC.md's words, and
+// shares no code with the package.
+
+import random
+import roommates { Partners }
+
+fn would_switch(ranking: [Int], partner: Int?, other: Int) -> Bool {
+  rank = ranking.find(other) else return false
+  current = partner else return true
+  ranking[rank + 1..].has(current)
+}
+
+fn is_stable(rankings: [List<Int>], partners: Partners, left_out: [Int]) -> Bool {
+  for member, ranking in rankings {
+    for other in ranking {
+      if left_out.has(member) or left_out.has(other) { continue }
+      if would_switch(ranking, partners[member], other)
+          and would_switch(rankings[other], partners[other], member) {
+        return false
+      }
+    }
+  }
+
+  true
+}
+
+// Tries every way to pair those from `member` on who have no partner yet.
+fn can_be_stable(rankings: [List<Int>], edit partners: Partners, member: Int) -> Bool {
+  if member == rankings.size { return is_stable(rankings, partners, []) }
+  if can_be_stable(rankings, edit partners, member + 1) { return true }
+  if partners[member] is not none { return false }
+
+  for other in rankings[member] {
+    if other < member or partners[other] is not none or not rankings[other].has(member) { continue }
+    partners[member] = other
+    partners[other] = member
+    if can_be_stable(rankings, edit partners, member + 1) { return true }
+    partners[member] = none
+    partners[other] = none
+  }
+
+  false
+}
+
+fn has_stable_pairing(rankings: [List<Int>]) -> Bool {
+  var partners: Partners = List.filled(rankings.size, none)
+  can_be_stable(rankings, edit partners, 0)
+}
+
+fn expect_stable(rankings: [List<Int>], partners: Partners, left_out: [Int]) {
+  expect partners.size == rankings.size
+  for member, entry in partners {
+    partner = entry else continue
+    expect partners[partner] == member and rankings[member].has(partner)
+    expect not left_out.has(member)
+  }
+
+  expect is_stable(rankings, partners, left_out)
+}
+
+fn expect_odd_circle(rankings: [List<Int>], circle: [Int]) {
+  expect circle.size % 2 == 1 and circle.size >= 3
+  for at, member in circle {
+    before = circle[(at + circle.size - 1) % circle.size]
+    expect would_switch(rankings[member], before, circle[(at + 1) % circle.size])
+  }
+}
+
+// Checks all that can be seen in the answer itself, and returns whether it was a stable pairing.
+fn checked_answer(rankings: [List<Int>]) -> Bool {
+  match roommates.pair_up(rankings) {
+    :stable(partners) => {
+      expect_stable(rankings, partners, [])
+      true
+    }
+    :impossible(impasse) => {
+      expect not impasse.circles.is_empty()
+      for circle in impasse.circles { expect_odd_circle(rankings, circle) }
+
+      in_circles = impasse.circles.flatten()
+      expect Set.of(in_circles).size == in_circles.size
+      expect impasse.circles.all(circle => circle.first() == circle.min())
+      expect impasse.circles.is_sorted()
+      expect impasse.left_out == impasse.circles.map(circle => circle[circle.size - 1])
+      expect_stable(rankings, impasse.fallback, impasse.left_out)
+      false
+    }
+  }
+}
+
+// Lists every ranking of some or all of these members.
+fn all_rankings(members: [Int]) -> List<List<Int>> {
+  var rankings: List<List<Int>> = [[]]
+  for best in members {
+    for rest in all_rankings(members.filter(other => other != best)) {
+      rankings.push([best] + rest)
+    }
+  }
+
+  rankings
+}
+
+// Each member ranks each other one with this chance, in a random order.
+fn random_group(edit rng: random.Rng, size: Int, chance: F64) -> List<List<Int>> {
+  List.filled_by(size, member => {
+    var ranking = List<Int>()
+    for other in 0..size {
+      if other != member and rng.chance(chance) { ranking.push(other) }
+    }
+
+    rng.shuffle(edit ranking)
+    ranking
+  })
+}
+
+test "every group of four agrees with the search" {
+  set_time_limit(120s)
+  for a in all_rankings([1, 2, 3]) {
+    for b in all_rankings([0, 2, 3]) {
+      for c in all_rankings([0, 1, 3]) {
+        for d in all_rankings([0, 1, 2]) {
+          rankings = [a, b, c, d]
+          expect checked_answer(rankings) == has_stable_pairing(rankings)
+        }
+      }
+    }
+  }
+}
+
+test "random groups of up to ten agree with the search, with either outcome" {
+  set_time_limit(120s)
+  var rng = random.new(1), impossible_count = 0
+  chance = each(0.6, 0.8, 1.0)
+  for round in 0..600 {
+    rankings = random_group(edit rng, 5 + round % 6, chance)
+    is_possible = has_stable_pairing(rankings)
+    expect checked_answer(rankings) == is_possible
+    if not is_possible { impossible_count += 1 }
+  }
+
+  expect 0 < impossible_count < 600
+}
+
+test "a larger group's answer keeps the rules" (seed: Int, size: u8) {
+  var rng = random.new(seed)
+  _ = checked_answer(random_group(edit rng, size / 2, each(0.3, 1.0)))
+}
+
+test "any lists at all get a right answer, or are refused for a real mistake" (lists: [List<i8>]) {
+  rankings = lists.map(list => list.map(choice => Int(choice) % (lists.size + 1)))
+  _ = checked_answer(rankings) catch invalid {
+    ranking = rankings[invalid.member]
+    expect ranking.has(invalid.choice)
+    expect match invalid.mistake {
+      :not_a_member => rankings.get(invalid.choice) is none
+      :themself => invalid.choice == invalid.member
+      :repeated => ranking.count(choice => choice == invalid.choice) > 1
+    }
+
+    false
+  }
+}
