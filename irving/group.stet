@@ -1,5 +1,7 @@
 // Checks a group's rankings, and indexes them so that the algorithm never has to search one.
 
+import ../rules { is_well_formed }
+
 pub type Mistake = not_a_member | themself | repeated
 
 // A choice that can't be in a ranking. `member` is whose ranking it's in.
@@ -26,9 +28,19 @@ data Mention { member: Size, rank: Size }
 
 // Fails with the first mistake in the rankings, if there is one.
 pub fn check(rankings: [List<Int>]) fails InvalidChoice<Int> {
+  claim succeeds == is_well_formed(rankings)
+  claim if fails invalid { has_mistake(rankings, invalid) }
+  claim never panics
+
   var last_ranked_by = List.filled(rankings.size, -1)
   for member, ranking in rankings {
-    for choice in ranking {
+    invariant every ranker in last_ranked_by { ranker < member }
+
+    for at, choice in ranking {
+      invariant every other, ranker in last_ranked_by {
+        ranker <= member and (ranker == member) == ranking[..at].has(other)
+      }
+
       if not 0 <= choice < rankings.size {
         fail InvalidChoice { member, choice, mistake: :not_a_member }
       }
@@ -45,6 +57,10 @@ pub fn check(rankings: [List<Int>]) fails InvalidChoice<Int> {
 
 // Returns each member's choices, best first. The rankings have to have passed `check`.
 pub fn choices_of(rankings: [List<Int>]) -> List<List<Choice>> {
+  proved require is_well_formed(rankings)
+  claim is_index_of(result, rankings)
+  claim never panics
+
   mentions = mentions_of(rankings)
 
   // This holds the rank that each member gives to the one whose turn it is. It's cleared by
@@ -52,9 +68,30 @@ pub fn choices_of(rankings: [List<Int>]) -> List<List<Choice>> {
   var rank_from = List.filled(rankings.size, unranked)
   var choices = List<List<Choice>>()
   for member, ranking in rankings {
-    for mention in mentions[member] { rank_from[mention.member] = mention.rank }
+    invariant choices.size == member and rank_from.size == rankings.size
+    invariant every done in 0..member { is_row_of(choices[done], rankings, done) }
+
+    for at, mention in mentions[member] {
+      invariant every done in 0..at {
+        rank_from[mentions[member][done].member] == mentions[member][done].rank
+      }
+
+      invariant every other, rank in rank_from {
+        rank == unranked or mentions[member].has(Mention { member: other, rank })
+      }
+
+      rank_from[mention.member] = mention.rank
+    }
+
     choices.push(ranking.map(other => Choice { member: other, rank_back: rank_from[other] }))
-    for mention in mentions[member] { rank_from[mention.member] = unranked }
+    for at, mention in mentions[member] {
+      invariant every other, rank in rank_from {
+        rank == unranked
+          or any left in at..mentions[member].size { mentions[member][left].member == other }
+      }
+
+      rank_from[mention.member] = unranked
+    }
   }
 
   choices
@@ -62,10 +99,64 @@ pub fn choices_of(rankings: [List<Int>]) -> List<List<Choice>> {
 
 // Lists, for each member, the places where others have ranked them.
 fn mentions_of(rankings: [List<Int>]) -> List<List<Mention>> {
+  proved require is_well_formed(rankings)
+  claim result.size == rankings.size and are_real(result, rankings)
+  claim every member, ranking in rankings {
+    every rank, other in ranking { result[other].has(Mention { member, rank }) }
+  }
+
+  claim never panics
+
   var mentions = List.filled(rankings.size, List<Mention>())
   for member, ranking in rankings {
-    for rank, other in ranking { mentions[other].push(Mention { member, rank }) }
+    for rank, other in ranking {
+      invariant every at in 0..rank { mentions[ranking[at]].has(Mention { member, rank: at }) }
+
+      mentions[other].push(Mention { member, rank })
+    }
   }
 
   mentions
+}
+
+// The rankings really do have this mistake.
+pub spec fn has_mistake(rankings: [List<Int>], invalid: InvalidChoice<Int>) -> Bool {
+  0 <= invalid.member < rankings.size
+    and rankings[invalid.member].has(invalid.choice)
+    and match invalid.mistake {
+      :not_a_member => not 0 <= invalid.choice < rankings.size
+      :themself => invalid.choice == invalid.member
+      :repeated => rankings[invalid.member].count_of(invalid.choice) > 1
+    }
+}
+
+spec fn are_real(mentions: [List<Mention>], rankings: [List<Int>]) -> Bool {
+  every member, list in mentions {
+    every mention in list {
+      mention.member < rankings.size
+        and mention.rank < rankings[mention.member].size
+        and rankings[mention.member][mention.rank] == member
+    }
+  }
+}
+
+// The choices are the rankings' own, and each `rank_back` is right.
+pub spec fn is_index_of(choices: [List<Choice>], rankings: [List<Int>]) -> Bool {
+  choices.size == rankings.size
+    and every member, row in choices { is_row_of(row, rankings, member) }
+}
+
+spec fn is_row_of(row: [Choice], rankings: [List<Int>], member: Int) -> Bool {
+  require 0 <= member < rankings.size
+
+  row.size == rankings[member].size and every rank, choice in row {
+    choice.member == rankings[member][rank]
+      and choice.member < rankings.size
+      and if choice.rank_back == unranked {
+        not rankings[choice.member].has(member)
+      } else {
+        choice.rank_back < rankings[choice.member].size
+          and rankings[choice.member][choice.rank_back] == member
+      }
+  }
 }
