@@ -34,8 +34,6 @@ pub fn check(rankings: [List<Int>]) fails InvalidChoice<Int> {
 
   var last_ranked_by = List.filled(rankings.size, -1)
   for member, ranking in rankings {
-    invariant every ranker in last_ranked_by { ranker < member }
-
     for at, choice in ranking {
       invariant every other, ranker in last_ranked_by {
         ranker <= member and (ranker == member) == ranking[..at].has(other)
@@ -69,7 +67,6 @@ pub fn choices_of(rankings: [List<Int>]) -> List<List<Choice>> {
   var choices = List<List<Choice>>()
   for member, ranking in rankings {
     invariant choices.size == member and rank_from.size == rankings.size
-    invariant every done in 0..member { is_row_of(choices[done], rankings, done) }
 
     for at, mention in mentions[member] {
       invariant every done in 0..at {

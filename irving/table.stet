@@ -4,9 +4,10 @@
 // cut off finds that out on reaching the entry. So all the markers only move one way, and the whole
 // algorithm takes time in proportion to the size of the rankings.
 
-part rotations
+part rotations, proofs/table
 
-import ./group { Choice }
+import ./group { Choice, unranked }
+import ./proofs/permutations
 
 // Each marker is a rank in that member's own ranking.
 pub type Table {
@@ -18,19 +19,42 @@ pub type Table {
   // Whose proposal the member holds. It's past the end if they hold none.
   last: List<Size>,
 }
+  claim @first.size == @choices.size
+    and @second.size == @choices.size
+    and @last.size == @choices.size
+  claim is_mirrored(@choices)
 
 // Runs the first phase. Each member proposes down their ranking, and each holds on to the best
 // proposal that they've had, until everyone is held or has nobody left to ask.
 pub fn after_proposals(take choices: List<List<Choice>>) -> Table {
+  proved require is_mirrored(choices)
+  claim result.choices == old choices and result.is_settled()
+  claim never panics
+  claim terminates
+
   size = choices.size
   top = List.filled(size, Size(0))
   last: List<Size> = choices.map(ranking => ranking.size)
   var table = Table { choices, first: top, second: top, last }
   for newcomer in 0..size {
     var proposer: Size? = newcomer
-    while proposer is some(member) { proposer = table.propose(member) }
+    while proposer is some(member) {
+      invariant if proposer is some(free) { free <= newcomer }
+      invariant every other in 0..size {
+        if other <= newcomer and proposer != other {
+          table.is_held(other) or not table.has_first(other)
+        } else {
+          not table.is_held(other)
+        }
+      }
+
+      decreases table.last.sum() + if proposer is none { 0 } else { 1 }
+
+      proposer = table.propose(member)
+    }
   }
 
+  proof proposers_hold_proposals(table)
   table
 }
 
@@ -43,7 +67,35 @@ pub fn Table.chases(self) -> List<Int> {
 
 // Has a member propose to their best choice who doesn't refuse. Returns whoever that displaces.
 fn Table.propose(edit self, member: Size) -> Size? {
-  while @has_first(member) and @is_refused(member, @first[member]) { @first[member] += 1 }
+  proved require @is_valid() and @has_member(member) and not @is_held(member)
+  claim @is_valid() and @choices == old @choices
+  claim @is_held(member) or not @has_first(member)
+  claim if result is some(displaced) {
+    @has_member(displaced)
+      and (old self).is_held(displaced)
+      and not @is_held(displaced)
+      and @last.sum() < (old @last).sum()
+  }
+
+  claim @last.sum() <= (old @last).sum()
+  claim every other in 0..@choices.size {
+    other == member
+      or (@first[other] == (old @first)[other]
+        and (result == other or @is_held(other) == (old self).is_held(other)))
+  }
+
+  claim never panics
+  claim terminates
+
+  while @has_first(member) and @is_refused(member, @first[member]) {
+    invariant @is_valid()
+
+    invariant not @is_held(member)
+    decreases @choices[member].size - @first[member]
+
+    @first[member] += 1
+  }
+
   if not @has_first(member) { return none }
 
   choice = @choices[member][@first[member]]

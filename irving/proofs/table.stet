@@ -1,0 +1,69 @@
+// What stays true of the table, and why everyone who proposes ends up holding a proposal.
+
+part of table
+
+// If a member's choice ranks them back, the two entries point at each other.
+spec fn is_mirrored(choices: [List<Choice>]) -> Bool {
+  every member in 0..choices.size {
+    every rank in 0..choices[member].size {
+      choice = choices[member][rank]
+      choice.member < choices.size
+        and choice.member != member
+        and (choice.rank_back == unranked
+          or (choice.rank_back < choices[choice.member].size
+            and choices[choice.member][choice.rank_back].member == member
+            and choices[choice.member][choice.rank_back].rank_back == rank))
+    }
+  }
+}
+
+spec fn Table.has_member(self, member: Int) -> Bool { 0 <= member < @choices.size }
+
+spec fn Table.is_valid(self) -> Bool {
+  every member in 0..@choices.size {
+    @first[member] <= @last[member] <= @choices[member].size
+      and (every rank in 0..@first[member] { @is_refused(member, rank) })
+      and (every rank in @first[member] + 1..min(@second[member], @choices[member].size) {
+        @is_refused(member, rank)
+      })
+      and if @holds_proposal(member) {
+        held = @choices[member][@last[member]]
+        @first[held.member] == held.rank_back and held.rank_back < @choices[held.member].size
+      }
+  }
+}
+
+// A member's proposal is being held.
+spec fn Table.is_held(self, member: Int) -> Bool {
+  require @has_member(member)
+
+  @has_first(member) and @last[@first_choice(member)] == @choices[member][@first[member]].rank_back
+}
+
+// Everyone either has a proposal held and holds one, or has been refused by all their choices.
+spec fn Table.is_settled(self) -> Bool {
+  @is_valid() and every member in 0..@choices.size {
+    if @has_first(member) { @is_held(member) and @holds_proposal(member) }
+  }
+}
+
+// Whoever holds a proposal has made one, and no two proposals are held by the same member. So there
+// are just enough to go round.
+proof fn proposers_hold_proposals(table: Table) {
+  require table.is_valid()
+  require every member in 0..table.choices.size {
+    if table.has_first(member) { table.is_held(member) }
+  }
+
+  claim table.is_settled()
+
+  everyone = range_list(0, table.choices.size)
+  permutations.one_to_one_is_onto(
+    everyone.map(member => table.has_first(member)),
+    everyone.map(member => if table.has_first(member) {
+      Int(table.first_choice(member))
+    } else {
+      member
+    }),
+  )
+}
