@@ -73,10 +73,6 @@ pub fn choices_of(rankings: [List<Int>]) -> List<List<Choice>> {
         rank_from[mentions[member][done].member] == mentions[member][done].rank
       }
 
-      invariant every other, rank in rank_from {
-        rank == unranked or mentions[member].has(Mention { member: other, rank })
-      }
-
       rank_from[mention.member] = mention.rank
     }
 

@@ -15,9 +15,21 @@ type Walk { path: List<Size>, marks: List<Mark> }
 
 // Eliminates rotations until everyone has at most one choice left, or is in an odd circle.
 pub fn Table.eliminate_rotations(edit self) {
+  proved require @is_settled()
+  claim @is_settled() and @choices == old @choices
+  claim every member in 0..@choices.size { @has_two_at_most(member) }
+  claim never panics
+  claim terminates
+
   var walk = Walk { path: [], marks: List.filled(@choices.size, Mark.unvisited) }
   for start in 0..@choices.size {
+    invariant @can_continue(walk) and @choices == old @choices
+    invariant every done in 0..start { not @is_undecided(walk, done) }
+
     while not walk.path.is_empty() or @is_undecided(walk, start) {
+      invariant every done in 0..start { not @is_undecided(walk, done) }
+      decreases @work_left(walk)
+
       if walk.path.is_empty() { walk.visit(start) }
       @resolve_next_rotation(edit walk)
     }
@@ -29,28 +41,71 @@ fn Table.is_undecided(self, walk: Walk, member: Size) -> Bool {
 }
 
 fn Table.resolve_next_rotation(edit self, edit walk: Walk) {
+  proved require @can_continue(walk) and walk.path.size > 0
+  claim @can_continue(walk) and @is_pruned_from(old self)
+  claim every member, mark in old walk.marks {
+    if mark == :in_circle { walk.marks[member] == :in_circle }
+  }
+
+  claim @work_left(walk) < (old self).work_left(old walk)
+  claim never panics
+  claim terminates
+
   rotation = @find_rotation(edit walk)
   if @is_odd_circle(rotation) {
     walk.mark_all(rotation, :in_circle)
+    proof circle_is_closed(self, rotation, walk.marks)
   } else {
     walk.mark_all(rotation, :unvisited)
+    spec was = self
     @eliminate(rotation)
+    proof chain_survives(was, self, rotation, walk.path)
   }
 
   // If the end of the path has no second choice left, then nor has anyone before it.
   if walk.path.last() is some(end) and not @has_second(end) {
     walk.mark_all(walk.path.take(), :unvisited)
   }
+
+  proof circles_stay_closed(old self, self, old walk.marks, walk.marks)
+  proof fewer_outside_circles(old walk.marks, walk.marks)
 }
 
 // Extends the path until it runs into itself, and takes that cycle off its end.
 fn Table.find_rotation(edit self, edit walk: Walk) -> List<Size> {
+  proved require @can_continue(walk) and walk.path.size > 0
+  claim @is_settled() and @choices == old @choices and @first == old @first and @last == old @last
+  claim @is_rotation(result)
+    and @is_chain(walk.path)
+    and every member in result { not walk.path.has(member) }
+  claim walk.marks.size == @choices.size
+  claim every member in 0..@choices.size {
+    (walk.marks[member] == :on_path) == (walk.path.has(member) or result.has(member))
+      and (walk.marks[member] == :in_circle) == ((old walk.marks)[member] == :in_circle)
+  }
+
+  claim never panics
+  claim terminates
+
   loop {
+    invariant @can_continue(walk) and walk.path.size > 0
+    invariant @choices == old @choices and @first == old @first and @last == old @last
+    invariant every member in 0..@choices.size {
+      (walk.marks[member] == :in_circle) == ((old walk.marks)[member] == :in_circle)
+    }
+
+    decreases walk.marks.count(mark => mark != :on_path)
+
     member = walk.path[walk.path.size - 1]
     @find_second(member)
     displaced = @last_choice(@second_choice(member))
+    prove @displaces(member, displaced)
+    proof displaced_has_second(self, member, displaced)
+    prove walk.marks[displaced] != :in_circle
+    prove @is_chain(walk.path)
     if walk.marks[displaced] == :on_path {
       start = walk.path.find_last(displaced) else panic("a marked member is on the path")
+      proof chain_has_seconds(self, walk.path, start)
       return walk.path.split_off(start)
     }
 
@@ -60,24 +115,64 @@ fn Table.find_rotation(edit self, edit walk: Walk) -> List<Size> {
 
 // The search needs no limit, since the member whose proposal is held never refuses.
 fn Table.find_second(edit self, member: Size) {
+  proved require @is_settled() and @has_member(member) and @has_second(member)
+  claim @is_settled() and @choices == old @choices and @first == old @first and @last == old @last
+  claim @first[member] < @second[member] <= @last[member]
+    and not @is_refused(member, @second[member])
+  claim every other in 0..@choices.size {
+    other == member or @second[other] == (old @second)[other]
+  }
+
+  claim never panics
+  claim terminates
+
   @second[member] = max(@second[member], @first[member] + 1)
-  while @is_refused(member, @second[member]) { @second[member] += 1 }
+  while @is_refused(member, @second[member]) {
+    invariant @is_settled() and @first[member] < @second[member] <= @last[member]
+
+    decreases @last[member] - @second[member]
+
+    @second[member] += 1
+  }
 }
 
 // In an odd circle, a member's first choice is in the rotation too, and has that member as their
 // second. If that's so for one member of a rotation it's so for all, so testing one is enough.
 fn Table.is_odd_circle(self, rotation: [Size]) -> Bool {
+  proved require @is_settled() and @is_rotation(rotation)
+  claim every member in rotation { @is_trapped(rotation, member) == result }
+  claim never panics
+
+  proof all_or_none_are_trapped(self, rotation)
   chased = @first_choice(rotation[0])
   rotation.has(chased) and @second_choice(chased) == rotation[0]
 }
 
 // Moves each member's proposal down to their second choice, who then prunes everyone worse.
 fn Table.eliminate(edit self, rotation: [Size]) {
-  for member in rotation {
+  proved require @is_settled() and @is_rotation(rotation)
+  proved require every member in rotation { not @is_trapped(rotation, member) }
+  claim @has_moved(old self, rotation) and @is_settled() and @is_pruned_from(old self)
+  claim @last.sum() < (old @last).sum()
+  claim never panics
+
+  for at, member in rotation {
+    invariant @has_moved(old self, rotation[..at])
+    invariant @last.sum() + at <= (old @last).sum()
+
+    proof second_choice_gains(old self, rotation, member)
+    prove every earlier in 0..at {
+      @second_choice(rotation[earlier]) != @second_choice(member)
+    } by {
+      second_choices_differ(old self, rotation, earlier, at)
+    }
+
     choice = @choices[member][@second[member]]
     @first[member] = @second[member]
     @last[choice.member] = choice.rank_back
   }
+
+  proof elimination_settles(old self, self, rotation)
 }
 
 fn Walk.visit(edit self, member: Size) {
@@ -86,5 +181,13 @@ fn Walk.visit(edit self, member: Size) {
 }
 
 fn Walk.mark_all(edit self, members: [Size], mark: Mark) {
+  proved require every member in members { member < @marks.size }
+  claim @path == old @path and @marks.size == old @marks.size
+  claim every member in 0..@marks.size {
+    @marks[member] == if members.has(member) { mark } else { (old @marks)[member] }
+  }
+
+  claim never panics
+
   for member in members { @marks[member] = mark }
 }

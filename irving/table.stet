@@ -4,7 +4,7 @@
 // cut off finds that out on reaching the entry. So all the markers only move one way, and the whole
 // algorithm takes time in proportion to the size of the rankings.
 
-part rotations, proofs/table
+part rotations, proofs/rotations, proofs/table
 
 import ./group { Choice, unranked }
 import ./proofs/permutations

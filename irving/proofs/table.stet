@@ -2,13 +2,15 @@
 
 part of table
 
-// If a member's choice ranks them back, the two entries point at each other.
+// A member's choices are all different. If one ranks them back, the two entries point at each
+// other.
 spec fn is_mirrored(choices: [List<Choice>]) -> Bool {
   every member in 0..choices.size {
     every rank in 0..choices[member].size {
       choice = choices[member][rank]
       choice.member < choices.size
         and choice.member != member
+        and (every earlier in 0..rank { choices[member][earlier].member != choice.member })
         and (choice.rank_back == unranked
           or (choice.rank_back < choices[choice.member].size
             and choices[choice.member][choice.rank_back].member == member
