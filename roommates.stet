@@ -29,10 +29,7 @@ pub data Impasse {
 // first. It takes time and memory in proportion to the number of members and choices.
 pub fn pair_up(rankings: [List<Int>]) -> Outcome fails InvalidChoice<Int> {
   group.check(rankings)
-  var shortlists = table.after_proposals(group.choices_of(rankings))
-  shortlists.eliminate_rotations()
-
-  split = circles.split(shortlists.chases())
+  split = circles.split(table.final_chases(rankings))
   if split.circles.is_empty() { return :stable(split.partners) }
 
   left_out = split.circles.map(circle => circle[circle.size - 1])

@@ -12,3 +12,62 @@ pub spec fn is_well_formed(rankings: [List<Int>]) -> Bool {
     }
   }
 }
+
+// Where `member` comes in a ranking, counting from 0. Anyone who isn't in it comes after them all.
+pub spec fn rank_in(ranking: [Int], member: Int) -> Int { ranking.find(member) else ranking.size }
+
+// The owner of this ranking would rather have `other` than their partner, or than being alone.
+pub spec fn would_switch(ranking: [Int], partner: Int?, other: Int) -> Bool {
+  if partner is some(current) {
+    rank_in(ranking, other) < rank_in(ranking, current)
+  } else {
+    ranking.has(other)
+  }
+}
+
+// Partners find each other acceptable, and each is the other's only partner.
+pub spec fn is_pairing(rankings: [List<Int>], partners: [Int?]) -> Bool {
+  partners.size == rankings.size and every member in 0..partners.size {
+    if partners[member] is some(partner) {
+      0 <= partner < partners.size and partners[partner] == member and rankings[member].has(partner)
+    }
+  }
+}
+
+// It's a pairing of those who aren't left out, and no two of those would both switch to each other.
+pub spec fn is_stable(rankings: [List<Int>], partners: [Int?], left_out: [Int]) -> Bool {
+  is_pairing(rankings, partners)
+    and (every member in left_out { 0 <= member < partners.size and partners[member] is none })
+    and every one in 0..rankings.size {
+      every other in 0..rankings.size {
+        left_out.has(one)
+          or left_out.has(other)
+          or not would_switch(rankings[one], partners[one], other)
+          or not would_switch(rankings[other], partners[other], one)
+      }
+    }
+}
+
+// An odd number of different members, at least three. Each accepts both of their neighbors, and
+// prefers the next one around the circle to the one before.
+pub spec fn is_odd_circle(rankings: [List<Int>], circle: [Int]) -> Bool {
+  circle.size >= 3
+    and circle.size % 2 == 1
+    and circle.all_distinct(member => member)
+    and every at, member in circle {
+      before = circle[if at == 0 { circle.size - 1 } else { at - 1 }]
+      next = circle[if at == circle.size - 1 { 0 } else { at + 1 }]
+      0 <= member < rankings.size
+        and rankings[member].has(before)
+        and would_switch(rankings[member], before, next)
+    }
+}
+
+// Nobody is in two of these circles.
+pub spec fn are_apart(circles: [List<Int>]) -> Bool {
+  every at, circle in circles {
+    every earlier in 0..at {
+      every member in circle { not circles[earlier].has(member) }
+    }
+  }
+}

@@ -14,7 +14,7 @@ type Mark = unvisited | on_path | in_circle
 type Walk { path: List<Size>, marks: List<Mark> }
 
 // Eliminates rotations until everyone has at most one choice left, or is in an odd circle.
-pub fn Table.eliminate_rotations(edit self) {
+fn Table.eliminate_rotations(edit self) {
   proved require @is_settled()
   claim @is_settled() and @choices == old @choices
   claim every member in 0..@choices.size { @has_two_at_most(member) }
@@ -24,10 +24,8 @@ pub fn Table.eliminate_rotations(edit self) {
   var walk = Walk { path: [], marks: List.filled(@choices.size, Mark.unvisited) }
   for start in 0..@choices.size {
     invariant @can_continue(walk) and @choices == old @choices
-    invariant every done in 0..start { not @is_undecided(walk, done) }
 
     while not walk.path.is_empty() or @is_undecided(walk, start) {
-      invariant every done in 0..start { not @is_undecided(walk, done) }
       decreases @work_left(walk)
 
       if walk.path.is_empty() { walk.visit(start) }

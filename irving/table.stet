@@ -7,10 +7,12 @@
 part rotations, proofs/rotations, proofs/table
 
 import ./group { Choice, unranked }
+import ./proofs/partitions { beats_chaser, chaser_of, is_stable_partition }
 import ./proofs/permutations
+import ../rules { is_well_formed, rank_in }
 
 // Each marker is a rank in that member's own ranking.
-pub type Table {
+type Table {
   choices: List<List<Choice>>,
   // Whom the member has proposed to. It's past the end if everyone has refused them.
   first: List<Size>,
@@ -24,9 +26,29 @@ pub type Table {
     and @last.size == @choices.size
   claim is_mirrored(@choices)
 
+// Runs both phases, and returns whom each member ends up chasing: their first choice that's left,
+// or themself if everyone has refused them.
+pub fn final_chases(rankings: [List<Int>]) -> List<Int> {
+  proved require is_well_formed(rankings)
+  claim is_stable_partition(rankings, result)
+  claim never panics
+  claim terminates
+
+  choices = group.choices_of(rankings)
+  var table = after_proposals(choices)
+  table.eliminate_rotations()
+
+  chases = List.filled_by(rankings.size, member => {
+    if table.has_first(member) { Int(table.first_choice(member)) } else { member }
+  })
+
+  proof table_is_stable_partition(rankings, table, chases)
+  chases
+}
+
 // Runs the first phase. Each member proposes down their ranking, and each holds on to the best
 // proposal that they've had, until everyone is held or has nobody left to ask.
-pub fn after_proposals(take choices: List<List<Choice>>) -> Table {
+fn after_proposals(take choices: List<List<Choice>>) -> Table {
   proved require is_mirrored(choices)
   claim result.choices == old choices and result.is_settled()
   claim never panics
@@ -56,13 +78,6 @@ pub fn after_proposals(take choices: List<List<Choice>>) -> Table {
 
   proof proposers_hold_proposals(table)
   table
-}
-
-// Returns whom each member has proposed to, or the member themself if everyone has refused them.
-pub fn Table.chases(self) -> List<Int> {
-  List.filled_by(@choices.size, member => {
-    if @has_first(member) { Int(@first_choice(member)) } else { member }
-  })
 }
 
 // Has a member propose to their best choice who doesn't refuse. Returns whoever that displaces.

@@ -69,3 +69,37 @@ proof fn proposers_hold_proposals(table: Table) {
     }),
   )
 }
+
+spec fn Table.chased_by(self, member: Int) -> Int {
+  require @has_member(member)
+
+  if @has_first(member) { Int(@first_choice(member)) } else { member }
+}
+
+// Two members who preferred each other to their chasers would still be on each other's shortlists,
+// and above the last place. That only leaves the first, but a first choice has its proposer last.
+proof fn table_is_stable_partition(rankings: [List<Int>], table: Table, chases: [Int]) {
+  require is_well_formed(rankings) and group.is_index_of(table.choices, rankings)
+  require table.is_settled() and chases.size == rankings.size
+  require every member in 0..chases.size { chases[member] == table.chased_by(member) }
+  require every member in 0..chases.size { table.has_two_at_most(member) }
+  claim is_stable_partition(rankings, chases)
+
+  prove every member in 0..chases.size {
+    chaser_of(chases, member)
+        == (if table.has_first(member) { Int(table.last_choice(member)) } else { member })
+      and rank_in(rankings[member], chases[member]) == table.first[member]
+      and rank_in(rankings[member], chaser_of(chases, member)) == table.last[member]
+  }
+
+  prove every one in 0..chases.size {
+    every other in 0..chases.size {
+      if beats_chaser(rankings, chases, one, other) {
+        not beats_chaser(rankings, chases, other, one)
+      }
+    }
+  } by {
+    rank = rank_in(rankings[one], other)
+    prove table.choices[one][rank].member == other
+  }
+}
