@@ -6,6 +6,7 @@ pub module
 import ./irving/circles
 import ./irving/group
 import ./irving/table
+import ./rules { are_apart, is_odd_circle, is_stable, is_well_formed }
 
 pub type InvalidChoice<Member: Owned> = group.InvalidChoice<Member>
 pub type Mistake = group.Mistake
@@ -28,10 +29,35 @@ pub data Impasse {
 // Members are numbered from 0, and `rankings[member]` lists the partners that they'd accept, best
 // first. It takes time and memory in proportion to the number of members and choices.
 pub fn pair_up(rankings: [List<Int>]) -> Outcome fails InvalidChoice<Int> {
+  // Well-formed rankings always get an answer. Any others are refused for a mistake that they have.
+  claim succeeds == is_well_formed(rankings)
+  claim if fails invalid { group.has_mistake(rankings, invalid) }
+  claim never panics
+  claim terminates
+
+  // Partners accept each other, nobody has two, and no two members would both rather switch.
+  claim if succeeds and result is :stable(partners) { is_stable(rankings, partners, []) }
+
+  // An impasse has at least one odd circle, and nobody is in two.
+  claim if succeeds and result is :impossible(impasse) {
+    impasse.circles.size > 0
+      and are_apart(impasse.circles)
+      and every circle in impasse.circles { is_odd_circle(rankings, circle) }
+  }
+
+  // The fallback leaves out just the last member of each circle, and is stable among the rest.
+  claim if succeeds and result is :impossible(impasse) {
+    is_stable(rankings, impasse.fallback, impasse.left_out)
+      and impasse.left_out.size == impasse.circles.size
+      and every at, circle in impasse.circles { circle.last() == impasse.left_out[at] }
+  }
+
   group.check(rankings)
-  split = circles.split(table.final_chases(rankings))
+  chases = table.final_chases(rankings)
+  split = circles.split(chases)
+  left_out = split.circles.map(circle => circle[circle.size - 1])
+  proof circles.split_is_stable(rankings, chases, split, left_out)
   if split.circles.is_empty() { return :stable(split.partners) }
 
-  left_out = split.circles.map(circle => circle[circle.size - 1])
   :impossible(Impasse { circles: split.circles, left_out, fallback: split.partners })
 }

@@ -23,8 +23,6 @@ fn Table.eliminate_rotations(edit self) {
 
   var walk = Walk { path: [], marks: List.filled(@choices.size, Mark.unvisited) }
   for start in 0..@choices.size {
-    invariant @can_continue(walk) and @choices == old @choices
-
     while not walk.path.is_empty() or @is_undecided(walk, start) {
       decreases @work_left(walk)
 

@@ -91,15 +91,4 @@ proof fn table_is_stable_partition(rankings: [List<Int>], table: Table, chases: 
       and rank_in(rankings[member], chases[member]) == table.first[member]
       and rank_in(rankings[member], chaser_of(chases, member)) == table.last[member]
   }
-
-  prove every one in 0..chases.size {
-    every other in 0..chases.size {
-      if beats_chaser(rankings, chases, one, other) {
-        not beats_chaser(rankings, chases, other, one)
-      }
-    }
-  } by {
-    rank = rank_in(rankings[one], other)
-    prove table.choices[one][rank].member == other
-  }
 }
