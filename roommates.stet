@@ -5,6 +5,7 @@ pub module
 
 import ./irving/circles
 import ./irving/group
+import ./irving/proofs/impossible
 import ./irving/table
 import ./rules { are_apart, is_odd_circle, is_stable, is_well_formed }
 
@@ -38,6 +39,11 @@ pub fn pair_up(rankings: [List<Int>]) -> Outcome fails InvalidChoice<Int> {
   // Partners accept each other, nobody has two, and no two members would both rather switch.
   claim if succeeds and result is :stable(partners) { is_stable(rankings, partners, []) }
 
+  // It's only called impossible if no pairing at all is stable.
+  claim if succeeds and result is :impossible(_) {
+    every partners: Partners { not is_stable(rankings, partners, []) }
+  }
+
   // An impasse has at least one odd circle, and nobody is in two.
   claim if succeeds and result is :impossible(impasse) {
     impasse.circles.size > 0
@@ -58,6 +64,12 @@ pub fn pair_up(rankings: [List<Int>]) -> Outcome fails InvalidChoice<Int> {
   left_out = split.circles.map(circle => circle[circle.size - 1])
   proof circles.split_is_stable(rankings, chases, split, left_out)
   if split.circles.is_empty() { return :stable(split.partners) }
+
+  // The circles show the caller why, and the first one is enough to rule out every pairing.
+  proof circles.circles_are_odd(rankings, chases, split)
+  prove every partners: Partners { not is_stable(rankings, partners, []) } by {
+    impossible.odd_cycle_rules_out(rankings, chases, split.circles[0], partners)
+  }
 
   :impossible(Impasse { circles: split.circles, left_out, fallback: split.partners })
 }

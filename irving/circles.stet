@@ -5,7 +5,7 @@
 part proofs/circles
 
 import ./proofs/partitions {
-  beats_chaser, chaser_of, is_permutation_of_members, is_stable_partition,
+  beats_chaser, chaser_of, is_cycle, is_permutation_of_members, is_trail, is_stable_partition,
 }
 import ../rules { are_apart, is_odd_circle, is_stable, would_switch }
 

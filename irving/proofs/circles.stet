@@ -2,17 +2,6 @@
 
 part of circles
 
-// Different members, each of whom chases the next.
-spec fn is_trail(chases: [Int], members: [Int]) -> Bool {
-  (every member in members { 0 <= member < chases.size })
-    and members.all_distinct(member => member)
-    and every at in 1..members.size { chases[members[at - 1]] == members[at] }
-}
-
-spec fn is_cycle(chases: [Int], members: [Int]) -> Bool {
-  members.size > 0 and is_trail(chases, members) and chases[members[members.size - 1]] == members[0]
-}
-
 // Each cycle has been seen either in full or not at all.
 spec fn has_whole_cycles(chases: [Int], is_seen: [Bool]) -> Bool {
   is_seen.size == chases.size and every member, chased in chases {

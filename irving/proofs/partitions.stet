@@ -14,6 +14,17 @@ pub spec fn is_permutation_of_members(chases: [Int]) -> Bool {
   }
 }
 
+// Different members, each of whom chases the next.
+pub spec fn is_trail(chases: [Int], members: [Int]) -> Bool {
+  (every member in members { 0 <= member < chases.size })
+    and members.all_distinct(member => member)
+    and every at in 1..members.size { chases[members[at - 1]] == members[at] }
+}
+
+pub spec fn is_cycle(chases: [Int], members: [Int]) -> Bool {
+  members.size > 0 and is_trail(chases, members) and chases[members[members.size - 1]] == members[0]
+}
+
 // A member would rather have `other` than their chaser. One who chases themself would take anyone
 // whom they've ranked, since they aren't in their own ranking.
 pub spec fn beats_chaser(rankings: [List<Int>], chases: [Int], member: Int, other: Int) -> Bool {
