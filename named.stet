@@ -22,6 +22,9 @@ pub data Impasse<Name: Owned> {
 // Each key is a member, and its value lists the partners that they'd accept, best first.
 pub fn pair_up<Name: Key + Copy + Owned>(rankings: Map<Name, List<Name>>) -> Outcome<Name>
     fails InvalidChoice<Name> {
+  claim never panics
+  claim terminates
+
   names = rankings.keys()
   by_number = numbered(names, rankings)
   outcome = roommates.pair_up(by_number) catch invalid {
@@ -47,8 +50,23 @@ fn numbered<Name: Key + Copy + Owned>(
   names: [Name],
   rankings: Map<Name, List<Name>>,
 ) -> List<List<Int>> fails InvalidChoice<Name> {
+  proved require names == rankings.keys()
+  claim if succeeds {
+    result.size == names.size and every member, ranking in result {
+      ranking.size == rankings[names[member]].size and every rank, choice in ranking {
+        0 <= choice < names.size and names[choice] == rankings[names[member]][rank]
+      }
+    }
+  }
+
+  claim never panics
+
   var numbers = Map<Name, Int>()
-  for number, name in names { numbers[name] = number }
+  for number, name in names {
+    invariant every key, value in numbers { 0 <= value < number and names[value] == key }
+
+    numbers[name] = number
+  }
 
   rankings.map((member, ranking) => ranking.map(choice => {
     numbers.get(choice) else fail InvalidChoice { member, choice, mistake: :not_a_member }
