@@ -4,10 +4,8 @@
 
 part proofs/circles
 
-import ./proofs/partitions {
-  beats_chaser, chaser_of, is_cycle, is_permutation_of_members, is_trail, is_stable_partition,
-}
-import ../rules { are_apart, is_odd_circle, is_stable, would_switch }
+import ./proofs/partitions { is_cycle, is_permutation_of_members, is_stable_partition, is_trail }
+import ../rules { are_apart, is_odd_circle, is_stable }
 
 pub data Split { partners: List<Int?>, circles: List<List<Int>> }
 

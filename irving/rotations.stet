@@ -125,7 +125,6 @@ fn Table.find_second(edit self, member: Size) {
   @second[member] = max(@second[member], @first[member] + 1)
   while @is_refused(member, @second[member]) {
     invariant @is_settled() and @first[member] < @second[member] <= @last[member]
-
     decreases @last[member] - @second[member]
 
     @second[member] += 1

@@ -7,7 +7,7 @@
 part rotations, proofs/rotations, proofs/table
 
 import ./group { Choice, unranked }
-import ./proofs/partitions { beats_chaser, chaser_of, is_stable_partition }
+import ./proofs/partitions { chaser_of, is_stable_partition }
 import ./proofs/permutations
 import ../rules { is_well_formed, rank_in }
 
@@ -103,9 +103,7 @@ fn Table.propose(edit self, member: Size) -> Size? {
   claim terminates
 
   while @has_first(member) and @is_refused(member, @first[member]) {
-    invariant @is_valid()
-
-    invariant not @is_held(member)
+    invariant @is_valid() and not @is_held(member)
     decreases @choices[member].size - @first[member]
 
     @first[member] += 1

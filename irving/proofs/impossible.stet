@@ -66,6 +66,7 @@ proof fn losers_have_chasers(rankings: [List<Int>], chases: [Int], partners: [In
   prove loses[member]
 }
 
+// In a cycle of three or more, exactly one of a member and whom they chase gains.
 proof fn gains_alternate(rankings: [List<Int>], chases: [Int], partners: [Int?], member: Int) {
   require is_stable_partition(rankings, chases) and is_stable(rankings, partners, [])
   require 0 <= member < chases.size and chases[chases[member]] != member

@@ -67,6 +67,7 @@ spec fn Table.has_closed_circles(self, marks: [Mark]) -> Bool {
   }
 }
 
+// What holds between one step of the walk and the next.
 spec fn Table.can_continue(self, walk: Walk) -> Bool {
   @is_settled()
     and @has_closed_circles(walk.marks)
@@ -84,6 +85,7 @@ spec fn Table.is_pruned_from(self, was: Table) -> Bool {
   }
 }
 
+// Each rotation either prunes a shortlist or marks a circle, so this always goes down.
 spec fn Table.work_left(self, walk: Walk) -> Int { @last.sum() + outside_circles(walk.marks) }
 
 spec fn outside_circles(marks: [Mark]) -> Int { marks.count(mark => mark != :in_circle) }
@@ -116,6 +118,7 @@ proof fn chain_has_seconds(table: Table, chain: [Size], from: Int) {
   if from + 1 < chain.size { chain_has_seconds(table, chain, from + 1) }
 }
 
+// These give the neighboring positions around a rotation of this size.
 spec fn after(size: Int, at: Int) -> Int {
   if at == size - 1 { 0 } else { at + 1 }
 }
@@ -212,6 +215,7 @@ proof fn second_choice_gains(table: Table, rotation: [Size], member: Int) {
   }
 }
 
+// A member's first choice is the second choice of someone else in the rotation.
 proof fn first_choice_moves_on(table: Table, rotation: [Size], member: Int) {
   require table.is_rotation(rotation) and rotation.has(member)
   claim any other in rotation { table.displaces(other, member) }
@@ -226,6 +230,7 @@ proof fn second_choices_differ(table: Table, rotation: [Size], one: Int, other: 
   prove table.displaces(rotation[other], rotation[after(rotation.size, other)])
 }
 
+// After a rotation's members move down, everyone is still held, and still holds a proposal.
 proof fn elimination_settles(was: Table, now: Table, rotation: [Size]) {
   require was.is_settled() and was.is_rotation(rotation) and now.has_moved(was, rotation)
   require every member in rotation { not was.is_trapped(rotation, member) }

@@ -21,6 +21,8 @@ spec fn is_mirrored(choices: [List<Choice>]) -> Bool {
 
 spec fn Table.has_member(self, member: Int) -> Bool { 0 <= member < @choices.size }
 
+// A member has only passed over choices who refuse them, and any proposal that they hold is from
+// someone who has them first. This holds at every step of the proposals, and between rotations.
 spec fn Table.is_valid(self) -> Bool {
   every member in 0..@choices.size {
     @first[member] <= @last[member] <= @choices[member].size
