@@ -3,6 +3,7 @@
 
 import random
 import roommates { Outcome, Partners }
+import ../named
 
 // Each group takes under a second. Any quadratic step would take many minutes.
 const time_limit = 60s
@@ -21,14 +22,35 @@ fn main() {
   if not (outcome is :impossible(impasse) and impasse.circles.size == 300_000) {
     panic("some circles weren't found")
   }
+
+  solve_by_name(circles(300_000, 3))
+}
+
+fn solve_by_name(triangles: [List<Int>]) {
+  var rankings = Map<Text, List<Text>>()
+  for member, ranking in triangles { rankings["#{member}"] = ranking.map(other => "#{other}") }
+
+  started = Clock.monotonic()
+  outcome = named.pair_up(rankings) catch invalid { panic("{invalid}") }
+  report("the same circles by name", started)
+
+  count = triangles.size / 3
+  :impossible(impasse) = outcome else panic("the circles weren't found")
+  if impasse.left_out.size != count or impasse.fallback.pairs.size != count {
+    panic("each circle should give one pair, and leave out one member")
+  }
+}
+
+fn report(title: Str, started: MonotonicTime) {
+  elapsed = Clock.monotonic() - started
+  Console.print("{title}: {elapsed.ms()} ms")
+  if elapsed > time_limit { panic("that took too long") }
 }
 
 fn solved(title: Str, rankings: [List<Int>]) -> Outcome {
   started = Clock.monotonic()
   outcome = roommates.pair_up(rankings)
-  elapsed = Clock.monotonic() - started
-  Console.print("{title}: {elapsed.ms()} ms")
-  if elapsed > time_limit { panic("that took too long") }
+  report(title, started)
 
   match outcome {
     :stable(partners) => check_stable(rankings, partners, Set())
