@@ -1,3 +1,66 @@
 # roommates
+Pairs the members of one group, such as roommates or study partners, by their rankings of one another. A pairing is *stable* if no two members would both rather have each other than what they got. This package finds one with Irving's algorithm. Some groups have none, and then it returns the odd circles of members who chase one another, and a fallback that leaves out one member of each.
 
-Pairs the members of one group by their rankings of one another, using Irving's algorithm.
+Add it to a Stet program with `stet add PATH/TO/THIS/FOLDER local/roommates`.
+
+## Members with names
+Give each member's acceptable partners, best first. A name can be any key, such as a Text or an id.
+
+```stet
+import local/roommates/named
+
+fn main() {
+  var rankings = Map<Text, List<Text>>()
+  rankings["Ann"] = ["Bo", "Cy", "Di"]
+  rankings["Bo"] = ["Cy", "Ann", "Di"]
+  rankings["Cy"] = ["Ann", "Bo", "Di"]
+  rankings["Di"] = ["Ann", "Bo"]
+
+  match named.pair_up(rankings) {
+    :stable(pairing) => Console.print("Pairs: {pairing.pairs}. Alone: {pairing.unpaired}.")
+    :impossible(impasse) => {
+      Console.print("No pairing is stable, because of {impasse.circles}.")
+      Console.print("Without {impasse.left_out}, pair {impasse.fallback.pairs}.")
+      Console.print("Alone: {impasse.fallback.unpaired}.")
+    }
+  }
+}
+```
+
+Here Ann prefers Bo, who prefers Cy, who prefers Ann. So it reports that circle, leaves out Cy and pairs Ann with Bo. Di stays alone, since both of Di's choices have someone better. demo/main.stet shows both outcomes.
+
+## Members with numbers
+Members can also be numbered from 0. The answer then has each member's partner, or none.
+
+```stet
+import local/roommates
+
+expect roommates.pair_up([[1, 2], [0, 2], [0, 1]]) == :stable([1, 0, none])
+expect roommates.pair_up([[1, 2], [2, 0], [0, 1]])
+  == :impossible(roommates.Impasse { circles: [[0, 1, 2]], left_out: [2], fallback: [1, 0, none] })
+```
+
+## What to expect
+- A ranking can be short or empty, and the group can be of any size. Two members are only paired if each ranks the other, so even a stable pairing may leave some alone.
+- A ranking that has a stranger, its own member or a repeat makes the call fail with an `InvalidChoice`, which says whose ranking it is and what's wrong.
+- A circle starts with whichever of its members comes first in the rankings. Each member prefers the next to the one before, and the last is the one who's left out.
+- The same rankings, in the same order, always get the same answer. If several pairings are stable, it's one of them, and not necessarily the fairest.
+- Time and memory grow in proportion to the number of members and choices. 3,000 numbered members who all rank one another take about 0.2 s, and 500,000 who rank eight each take about 0.4 s.
+
+## What's proved
+These hold for every call of `roommates.pair_up`, and are proved of the algorithm itself, with no check of its answer at run time. The claims are in roommates.stet, and their terms are in rules.stet.
+
+- Partners always find each other acceptable, and nobody has two.
+- In a stable pairing, no two members both prefer each other to their result.
+- Impossibility is only reported if no stable pairing exists, and always with at least one circle. Each circle is odd, each of its members prefers the next to the one before, and nobody is in two.
+- The fallback leaves out exactly one member of each circle, and is stable among those who remain.
+- Well-formed rankings always get an answer. Any others are refused, for a mistake that they really have. The call always ends, and never panics unless memory runs out.
+
+`named.pair_up` numbers the members and calls that function. With Text names, it's proved to number the rankings faithfully, to end and not to panic.
+
+## What's only tested
+- Turning the answer, or a mistake, back into names, and refusing a name only if it's a stranger's.
+- The order of the circles, where each one starts, and the order of named pairs.
+- The running time, on groups of up to 1.2 million members (test/large.stet).
+
+As a check on the claims themselves, tests/model.tests compares the package with a search of every pairing, for all groups of four and random groups of up to ten.
