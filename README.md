@@ -45,7 +45,7 @@ expect roommates.pair_up([[1, 2], [2, 0], [0, 1]])
 - A ranking that has a stranger, its own member or a repeat makes the call fail with an `InvalidChoice`, which says whose ranking it is and what's wrong.
 - A circle starts with whichever of its members comes first in the rankings. Each member prefers the next to the one before, and the last is the one who's left out.
 - The same rankings, in the same order, always get the same answer. If several pairings are stable, it's one of them, and not necessarily the fairest.
-- Time and memory grow in proportion to the number of members and choices. 3,000 numbered members who all rank one another take about 0.2 s, and 500,000 who rank eight each take about 0.4 s.
+- Time and memory grow in proportion to the number of members and choices. 3,000 numbered members who all rank one another take under a second, as do 500,000 who rank about eight each.
 
 ## What's proved
 These hold for every call of `roommates.pair_up`, and are proved of the algorithm itself, with no check of its answer at run time. The claims are in roommates.stet, and their terms are in rules.stet.
