@@ -58,6 +58,15 @@ pub fn pair_up(rankings: [List<Int>]) -> Outcome fails InvalidChoice<Int> {
       and every at, circle in impasse.circles { circle.last() == impasse.left_out[at] }
   }
 
+  // Nobody is left out needlessly: no pairing is stable with fewer left out, whoever they are.
+  claim if succeeds and result is :impossible(impasse) {
+    every partners: Partners {
+      every others: List<Int> {
+        if is_stable(rankings, partners, others) { others.size >= impasse.left_out.size }
+      }
+    }
+  }
+
   group.check(rankings)
   chases = table.final_chases(rankings)
   split = circles.split(chases)
@@ -65,10 +74,13 @@ pub fn pair_up(rankings: [List<Int>]) -> Outcome fails InvalidChoice<Int> {
   proof circles.split_is_stable(rankings, chases, split, left_out)
   if split.circles.is_empty() { return :stable(split.partners) }
 
-  // The circles show the caller why, and the first one is enough to rule out every pairing.
   proof circles.circles_are_odd(rankings, chases, split)
-  prove every partners: Partners { not is_stable(rankings, partners, []) } by {
-    impossible.odd_cycle_rules_out(rankings, chases, split.circles[0], partners)
+  prove every partners: Partners {
+    every others: List<Int> {
+      if is_stable(rankings, partners, others) { others.size >= left_out.size }
+    }
+  } by {
+    impossible.each_circle_costs_a_member(rankings, chases, split.circles, partners, others)
   }
 
   :impossible(Impasse { circles: split.circles, left_out, fallback: split.partners })

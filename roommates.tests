@@ -40,6 +40,15 @@ test "every circle is reported, in the order that its members chase one another"
   })
 }
 
+test "an odd ring that isn't to blame costs nobody their place" {
+  // 3, 4 and 5 chase one another too, but 5 and 6 are each other's first choice.
+  expect pair_up([[1, 2], [2, 0], [0, 1], [4, 5], [5, 3], [6, 3, 4], [5]]) == :impossible(Impasse {
+    circles: [[0, 1, 2]],
+    left_out: [2],
+    fallback: [1, 0, none, 4, 3, 6, 5],
+  })
+}
+
 test "a mistake in the rankings is reported" {
   expect pair_up([[1], [2]]) fails InvalidChoice { member: 1, choice: 2, mistake: :not_a_member }
 }

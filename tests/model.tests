@@ -24,17 +24,28 @@ fn is_stable(rankings: [List<Int>], partners: Partners, left_out: [Int]) -> Bool
   true
 }
 
-// Tries every way to pair those from `member` on who have no partner yet.
-fn can_be_stable(rankings: [List<Int>], edit partners: Partners, member: Int) -> Bool {
-  if member == rankings.size { return is_stable(rankings, partners, []) }
-  if can_be_stable(rankings, edit partners, member + 1) { return true }
+// Tries every way to pair those from `member` on who have no partner yet, and to leave out up to
+// `limit` members in all.
+fn can_be_stable(
+  rankings: [List<Int>],
+  edit partners: Partners,
+  left_out: [Int],
+  limit: Int,
+  member: Int,
+) -> Bool {
+  if member == rankings.size { return is_stable(rankings, partners, left_out) }
+  if can_be_stable(rankings, edit partners, left_out, limit, member + 1) { return true }
   if partners[member] is not none { return false }
+  if left_out.size < limit
+      and can_be_stable(rankings, edit partners, left_out + [member], limit, member + 1) {
+    return true
+  }
 
   for other in rankings[member] {
     if other < member or partners[other] is not none or not rankings[other].has(member) { continue }
     partners[member] = other
     partners[other] = member
-    if can_be_stable(rankings, edit partners, member + 1) { return true }
+    if can_be_stable(rankings, edit partners, left_out, limit, member + 1) { return true }
     partners[member] = none
     partners[other] = none
   }
@@ -42,9 +53,11 @@ fn can_be_stable(rankings: [List<Int>], edit partners: Partners, member: Int) ->
   false
 }
 
-fn has_stable_pairing(rankings: [List<Int>]) -> Bool {
-  var partners: Partners = List.filled(rankings.size, none)
-  can_be_stable(rankings, edit partners, 0)
+// It's 0 if the whole group has a stable pairing.
+fn fewest_left_out(rankings: [List<Int>]) -> Int {
+  var partners: Partners = List.filled(rankings.size, none), limit = 0
+  while not can_be_stable(rankings, edit partners, [], limit, 0) { limit += 1 }
+  limit
 }
 
 fn expect_stable(rankings: [List<Int>], partners: Partners, left_out: [Int]) {
@@ -66,12 +79,12 @@ fn expect_odd_circle(rankings: [List<Int>], circle: [Int]) {
   }
 }
 
-// Checks all that can be seen in the answer itself, and returns whether it was a stable pairing.
-fn checked_answer(rankings: [List<Int>]) -> Bool {
+// Checks all that can be seen in the answer itself, and returns how many it leaves out.
+fn checked_answer(rankings: [List<Int>]) -> Int {
   match roommates.pair_up(rankings) {
     :stable(partners) => {
       expect_stable(rankings, partners, [])
-      true
+      0
     }
     :impossible(impasse) => {
       expect not impasse.circles.is_empty()
@@ -83,7 +96,7 @@ fn checked_answer(rankings: [List<Int>]) -> Bool {
       expect impasse.circles.is_sorted()
       expect impasse.left_out == impasse.circles.map(circle => circle[circle.size - 1])
       expect_stable(rankings, impasse.fallback, impasse.left_out)
-      false
+      impasse.left_out.size
     }
   }
 }
@@ -113,6 +126,21 @@ fn random_group(edit rng: random.Rng, size: Int, chance: F64) -> List<List<Int>>
   })
 }
 
+// Random groups seldom have two circles. This one starts as three rings of three and a loner, and
+// then some other members rank each other too, which may or may not break their rings up.
+fn tangled_rings(edit rng: random.Rng) -> List<List<Int>> {
+  var rankings: List<List<Int>> = List.filled_by(9, member => [(member + 3) % 9, (member + 6) % 9])
+  rankings.push([])
+  for _ in 0..rng.below(12) {
+    (one, other) = (rng.below(10), rng.below(10))
+    if one == other or rankings[one].has(other) { continue }
+    rankings[one].insert(rng.below(rankings[one].size + 1), other)
+    rankings[other].insert(rng.below(rankings[other].size + 1), one)
+  }
+
+  rankings
+}
+
 test "every group of four agrees with the search" {
   set_time_limit(120s)
   for a in all_rankings([1, 2, 3]) {
@@ -120,7 +148,7 @@ test "every group of four agrees with the search" {
       for c in all_rankings([0, 1, 3]) {
         for d in all_rankings([0, 1, 2]) {
           rankings = [a, b, c, d]
-          expect checked_answer(rankings) == has_stable_pairing(rankings)
+          expect checked_answer(rankings) == fewest_left_out(rankings)
         }
       }
     }
@@ -133,12 +161,25 @@ test "random groups of up to ten agree with the search, with either outcome" {
   chance = each(0.6, 0.8, 1.0)
   for round in 0..600 {
     rankings = random_group(edit rng, 5 + round % 6, chance)
-    is_possible = has_stable_pairing(rankings)
-    expect checked_answer(rankings) == is_possible
-    if not is_possible { impossible_count += 1 }
+    fewest = fewest_left_out(rankings)
+    expect checked_answer(rankings) == fewest
+    if fewest > 0 { impossible_count += 1 }
   }
 
   expect 0 < impossible_count < 600
+}
+
+test "with several rings, no more are left out than the search needs" {
+  set_time_limit(120s)
+  var rng = random.new(3), counts = Set<Int>()
+  for _ in 0..300 {
+    rankings = tangled_rings(edit rng)
+    fewest = fewest_left_out(rankings)
+    expect checked_answer(rankings) == fewest
+    counts.add(fewest)
+  }
+
+  expect counts == Set.of([0, 1, 2, 3])
 }
 
 test "a larger group's answer keeps the rules" (seed: Int, size: u8) {
@@ -157,6 +198,6 @@ test "any lists at all get a right answer, or are refused for a real mistake" (l
       :repeated => ranking.count(choice => choice == invalid.choice) > 1
     }
 
-    false
+    0
   }
 }
