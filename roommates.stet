@@ -7,7 +7,7 @@ import ./irving/circles
 import ./irving/group
 import ./irving/proofs/impossible
 import ./irving/table
-import ./rules { are_apart, is_odd_circle, is_stable, is_well_formed }
+import ./rules { are_apart, are_to_blame, is_odd_circle, is_stable, is_well_formed }
 
 pub type InvalidChoice<Member: Owned> = group.InvalidChoice<Member>
 pub type Mistake = group.Mistake
@@ -51,6 +51,11 @@ pub fn pair_up(rankings: [List<Int>]) -> Outcome fails InvalidChoice<Int> {
       and every circle in impasse.circles { is_odd_circle(rankings, circle) }
   }
 
+  // Each circle is one that its members can't get out of.
+  claim if succeeds and result is :impossible(impasse) {
+    are_to_blame(rankings, impasse.circles, impasse.fallback)
+  }
+
   // The fallback leaves out just the last member of each circle, and is stable among the rest.
   claim if succeeds and result is :impossible(impasse) {
     is_stable(rankings, impasse.fallback, impasse.left_out)
@@ -75,6 +80,7 @@ pub fn pair_up(rankings: [List<Int>]) -> Outcome fails InvalidChoice<Int> {
   if split.circles.is_empty() { return :stable(split.partners) }
 
   proof circles.circles_are_odd(rankings, chases, split)
+  proof circles.circles_are_to_blame(rankings, chases, split)
   prove every partners: Partners {
     every others: List<Int> {
       if is_stable(rankings, partners, others) { others.size >= left_out.size }

@@ -71,3 +71,30 @@ pub spec fn are_apart(circles: [List<Int>]) -> Bool {
     }
   }
 }
+
+// Whom a member comes after, around a circle that they're in.
+pub spec fn one_before(circle: [Int], member: Int) -> Int {
+  at = circle.find(member) else return member
+  circle[if at == 0 { circle.size - 1 } else { at - 1 }]
+}
+
+// Whom a member is sure of: the one before them if they're in a circle, and else their partner.
+pub spec fn sure_of(circles: [List<Int>], partner: Int?, member: Int) -> Int? {
+  at = circles.find_where(circle => circle.has(member)) else return partner
+  one_before(circles[at], member)
+}
+
+// These circles have no way out, as a ring that's merely odd may have. Their members only have
+// partners in their own circle, and whoever they'd rather have is sure of someone at least as good.
+pub spec fn are_to_blame(rankings: [List<Int>], circles: [List<Int>], partners: [Int?]) -> Bool {
+  partners.size == rankings.size and every circle in circles {
+    every member in circle {
+      0 <= member < rankings.size
+        and (if partners[member] is some(partner) { circle.has(partner) })
+        and every other in 0..rankings.size {
+          not would_switch(rankings[member], one_before(circle, member), other)
+            or not would_switch(rankings[other], sure_of(circles, partners[other], other), member)
+        }
+    }
+  }
+}

@@ -4,8 +4,12 @@
 
 part proofs/circles
 
-import ./proofs/partitions { is_cycle, is_permutation_of_members, is_stable_partition, is_trail }
-import ../rules { are_apart, is_odd_circle, is_stable }
+import ./proofs/partitions {
+  beats_chaser, chaser_of, is_cycle, is_permutation_of_members, is_stable_partition, is_trail,
+}
+import ../rules {
+  are_apart, are_to_blame, is_odd_circle, is_stable, one_before, sure_of, would_switch,
+}
 
 pub data Split { partners: List<Int?>, circles: List<List<Int>> }
 

@@ -2,7 +2,7 @@
 // shares no code with the package.
 
 import random
-import roommates { Partners }
+import roommates { Impasse, Partners }
 
 fn would_switch(ranking: [Int], partner: Int?, other: Int) -> Bool {
   rank = ranking.find(other) else return false
@@ -79,6 +79,20 @@ fn expect_odd_circle(rankings: [List<Int>], circle: [Int]) {
   }
 }
 
+// It would be no use for anyone in a circle to look elsewhere, since everyone whom they prefer to
+// the member before them would rather keep a partner, or the member before them in a circle.
+fn expect_no_way_out(rankings: [List<Int>], impasse: Impasse) {
+  var kept = impasse.fallback
+  for circle in impasse.circles {
+    for at, member in circle {
+      if kept[member] is some(partner) { expect circle.has(partner) }
+      kept[member] = circle[(at + circle.size - 1) % circle.size]
+    }
+  }
+
+  expect is_stable(rankings, kept, [])
+}
+
 // Checks all that can be seen in the answer itself, and returns how many it leaves out.
 fn checked_answer(rankings: [List<Int>]) -> Int {
   match roommates.pair_up(rankings) {
@@ -96,6 +110,7 @@ fn checked_answer(rankings: [List<Int>]) -> Int {
       expect impasse.circles.is_sorted()
       expect impasse.left_out == impasse.circles.map(circle => circle[circle.size - 1])
       expect_stable(rankings, impasse.fallback, impasse.left_out)
+      expect_no_way_out(rankings, impasse)
       impasse.left_out.size
     }
   }
