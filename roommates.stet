@@ -7,7 +7,7 @@ import ./irving/circles
 import ./irving/group
 import ./irving/proofs/impossible
 import ./irving/table
-import ./rules { are_apart, are_to_blame, is_odd_circle, is_stable, is_well_formed }
+import ./rules { are_apart, are_in_order, are_to_blame, is_odd_circle, is_stable, is_well_formed }
 
 pub type InvalidChoice<Member: Owned> = group.InvalidChoice<Member>
 pub type Mistake = group.Mistake
@@ -62,6 +62,9 @@ pub fn pair_up(rankings: [List<Int>]) -> Outcome fails InvalidChoice<Int> {
       and impasse.left_out.size == impasse.circles.size
       and every at, circle in impasse.circles { circle.last() == impasse.left_out[at] }
   }
+
+  // Each circle starts with its lowest-numbered member, which settles who is last.
+  claim if succeeds and result is :impossible(impasse) { are_in_order(impasse.circles) }
 
   // Nobody is left out needlessly: no pairing is stable with fewer left out, whoever they are.
   claim if succeeds and result is :impossible(impasse) {

@@ -98,3 +98,14 @@ pub spec fn are_to_blame(rankings: [List<Int>], circles: [List<Int>], partners: 
     }
   }
 }
+
+// Each circle starts with its lowest-numbered member, and they're sorted by those.
+pub spec fn are_in_order(circles: [List<Int>]) -> Bool {
+  every at, circle in circles {
+    circle.size > 0
+      and (every member in circle { circle[0] <= member })
+      and every earlier in 0..at {
+        circles[earlier].size > 0 and circles[earlier][0] < circle[0]
+      }
+  }
+}

@@ -8,7 +8,8 @@ import ./proofs/partitions {
   beats_chaser, chaser_of, is_cycle, is_permutation_of_members, is_stable_partition, is_trail,
 }
 import ../rules {
-  are_apart, are_to_blame, is_odd_circle, is_stable, one_before, sure_of, would_switch,
+  are_apart, are_in_order, are_to_blame, is_odd_circle, is_stable, one_before, sure_of,
+  would_switch,
 }
 
 pub data Split { partners: List<Int?>, circles: List<List<Int>> }
@@ -16,7 +17,7 @@ pub data Split { partners: List<Int?>, circles: List<List<Int>> }
 // Pairs off neighbors around each cycle, which leaves the last member of an odd one over.
 pub fn split(chases: [Int]) -> Split {
   proved require is_permutation_of_members(chases)
-  claim result.is_of(chases)
+  claim result.is_of(chases) and are_in_order(result.circles)
   claim never panics
   claim terminates
 
@@ -26,6 +27,7 @@ pub fn split(chases: [Int]) -> Split {
     invariant pairs_neighbors(chases, partners) and are_odd_cycles(chases, circles, partners)
     invariant circles.size <= start
       and every done in 0..start { is_seen[done] or chases[done] == done }
+    invariant are_in_order(circles) and every circle in circles { circle[0] < start }
     invariant every circle in circles {
       every member in circle { is_seen[member] }
     }
@@ -41,6 +43,7 @@ pub fn split(chases: [Int]) -> Split {
     if is_seen[start] or chases[start] == start { continue }
 
     cycle = trace_cycle(chases, start, edit is_seen)
+    prove every member in cycle { start <= member }
     spec was = partners
     pair_off(cycle, edit partners)
     proof new_partners_are_neighbors(chases, cycle[..cycle.size / 2 * 2], was, partners)
