@@ -2,7 +2,11 @@
 
 pub module
 
+part proofs/named
+
+import ./named_rules { has_mistake, is_well_formed }
 import ./roommates { InvalidChoice }
+import ./rules
 
 // Its members are in the order of the rankings' keys.
 pub data Pairing<Name: Owned> { pairs: List<(Name, Name)>, unpaired: List<Name> }
@@ -22,12 +26,22 @@ pub data Impasse<Name: Owned> {
 // Each key is a member, and its value lists the partners that they'd accept, best first.
 pub fn pair_up<Name: Key + Copy + Owned>(rankings: Map<Name, List<Name>>) -> Outcome<Name>
     fails InvalidChoice<Name> {
+  // Well-formed rankings always get an answer. Any others are refused for a mistake that they have.
+  claim succeeds == is_well_formed(rankings)
+  claim if fails invalid { has_mistake(rankings, invalid) }
   claim never panics
   claim terminates
 
   names = rankings.keys()
   by_number = numbered(names, rankings)
+  proof well_formed_alike(rankings, names, by_number)
   outcome = roommates.pair_up(by_number) catch invalid {
+    proof counts_alike(
+      rankings[names[invalid.member]],
+      names,
+      by_number[invalid.member],
+      invalid.choice,
+    )
     fail InvalidChoice {
       member: names[invalid.member],
       choice: names[invalid.choice],
@@ -51,12 +65,9 @@ fn numbered<Name: Key + Copy + Owned>(
   rankings: Map<Name, List<Name>>,
 ) -> List<List<Int>> fails InvalidChoice<Name> {
   proved require names == rankings.keys()
-  claim if succeeds {
-    result.size == names.size and every member, ranking in result {
-      ranking.size == rankings[names[member]].size and every rank, choice in ranking {
-        0 <= choice < names.size and names[choice] == rankings[names[member]][rank]
-      }
-    }
+  claim if succeeds { is_numbering(rankings, names, result) }
+  claim if fails invalid {
+    invalid.mistake == :not_a_member and has_mistake(rankings, invalid)
   }
 
   claim never panics
@@ -64,6 +75,7 @@ fn numbered<Name: Key + Copy + Owned>(
   var numbers = Map<Name, Int>()
   for number, name in names {
     invariant every key, value in numbers { 0 <= value < number and names[value] == key }
+    invariant every done in 0..number { numbers.has(names[done]) }
 
     numbers[name] = number
   }

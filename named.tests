@@ -49,6 +49,38 @@ test "a mistake is reported by name" {
   }
 }
 
+// With so few names, strangers and repeats are common.
+type Student = ann | bo | cy | di
+
+test "any rankings at all get an answer, unless one of them has a mistake" (
+  entries: [(Student, List<Student>)],
+) {
+  rankings = Map.of(entries, entry => entry)
+  var mistakes = List<InvalidChoice<Student>>()
+  for member, ranking in rankings {
+    for at, choice in ranking {
+      if not rankings.has(choice) {
+        mistakes.push(InvalidChoice { member, choice, mistake: :not_a_member })
+      }
+
+      if choice == member {
+        mistakes.push(InvalidChoice { member, choice, mistake: :themself })
+      }
+
+      if ranking[..at].has(choice) {
+        mistakes.push(InvalidChoice { member, choice, mistake: :repeated })
+      }
+    }
+  }
+
+  _ = pair_up(rankings) catch invalid {
+    expect mistakes.has(invalid)
+    return
+  }
+
+  expect mistakes.is_empty()
+}
+
 // The ids go down as the numbers go up, so that a mix-up of the two would show.
 fn id_of(member: Int) -> Int { 1000 - 7 * member }
 
