@@ -4,9 +4,9 @@ pub module
 
 part proofs/named
 
-import ./named_rules { has_mistake, is_well_formed }
+import ./named_rules { has_mistake, is_pairing, is_stable, is_well_formed, partner_in }
 import ./roommates { InvalidChoice }
-import ./rules
+import ./rules { would_switch }
 
 // Its members are in the order of the rankings' keys.
 pub data Pairing<Name: Owned> { pairs: List<(Name, Name)>, unpaired: List<Name> }
@@ -32,6 +32,12 @@ pub fn pair_up<Name: Key + Copy + Owned>(rankings: Map<Name, List<Name>>) -> Out
   claim never panics
   claim terminates
 
+  // Partners accept each other, nobody has two, and no two included members would both switch.
+  claim if succeeds and result is :stable(found) { is_stable(rankings, found.pairs, []) }
+  claim if succeeds and result is :impossible(impasse) {
+    is_stable(rankings, impasse.fallback.pairs, impasse.left_out)
+  }
+
   names = rankings.keys()
   by_number = numbered(names, rankings)
   proof well_formed_alike(rankings, names, by_number)
@@ -50,12 +56,20 @@ pub fn pair_up<Name: Key + Copy + Owned>(rankings: Map<Name, List<Name>>) -> Out
   }
 
   match outcome {
-    :stable(partners) => :stable(pairing(names, partners, []))
-    :impossible(impasse) => :impossible(Impasse {
-      circles: impasse.circles.map(circle => names_of(names, circle)),
-      left_out: names_of(names, impasse.left_out),
-      fallback: pairing(names, impasse.fallback, impasse.left_out),
-    })
+    :stable(partners) => {
+      found = pairing(names, partners, [])
+      proof named_pairs_are_stable(rankings, names, by_number, found.pairs, partners, [], [])
+      :stable(found)
+    }
+    :impossible(impasse) => {
+      circles = impasse.circles.map(circle => names_of(names, circle))
+      left_out = names_of(names, impasse.left_out)
+      fallback = pairing(names, impasse.fallback, impasse.left_out)
+      proof named_pairs_are_stable(
+        rankings, names, by_number, fallback.pairs, impasse.fallback, left_out, impasse.left_out,
+      )
+      :impossible(Impasse { circles, left_out, fallback })
+    }
   }
 }
 
@@ -89,10 +103,25 @@ fn names_of<Name: Copy + Owned>(names: [Name], members: [Int]) -> List<Name> {
   members.map(member => names[member])
 }
 
-fn pairing<Name: Copy + Owned>(names: [Name], partners: [Int?], left_out: [Int]) -> Pairing<Name> {
+fn pairing<Name: Key + Copy + Owned>(
+  names: [Name],
+  partners: [Int?],
+  left_out: [Int],
+) -> Pairing<Name> {
+  proved require partners.size == names.size and are_mutual(partners)
+  claim has_pairs(result.pairs, names, partners)
+  claim never panics
+
   excluded = Set.of(left_out)
   var pairs = List<(Name, Name)>(), unpaired = List<Name>()
   for member, entry in partners {
+    invariant every pair in pairs { is_pair_of(pair, names, partners) }
+    invariant every done in 0..member {
+      if partners[done] is some(partner) and done < partner {
+        pairs.has((names[done], names[partner]))
+      }
+    }
+
     if entry is some(partner) {
       if member < partner { pairs.push((names[member], names[partner])) }
     } else if not excluded.has(member) {

@@ -4,6 +4,7 @@
 pub module
 
 import ./roommates { InvalidChoice }
+import ./rules { would_switch }
 
 // Each member ranks only other members, and none of them twice.
 pub spec fn is_well_formed<Name: Key + Owned>(rankings: Map<Name, List<Name>>) -> Bool {
@@ -27,5 +28,44 @@ pub spec fn has_mistake<Name: Key + Owned>(
       :not_a_member => not rankings.has(invalid.choice)
       :themself => invalid.choice == invalid.member
       :repeated => rankings[invalid.member].count_of(invalid.choice) > 1
+    }
+}
+
+pub spec fn partner_in<Name: Key + Owned>(pairs: [(Name, Name)], member: Name) -> Name? {
+  at = pairs.find_where(pair => pair.0 == member or pair.1 == member) else return none
+  if pairs[at].0 == member { pairs[at].1 } else { pairs[at].0 }
+}
+
+// Partners find each other acceptable, and each is the other's only partner.
+pub spec fn is_pairing<Name: Key + Owned>(
+  rankings: Map<Name, List<Name>>,
+  pairs: [(Name, Name)],
+) -> Bool {
+  every pair in pairs {
+    (one, other) = pair
+    rankings.has(one)
+      and rankings.has(other)
+      and rankings[one].has(other)
+      and rankings[other].has(one)
+      and partner_in(pairs, one) == other
+      and partner_in(pairs, other) == one
+  }
+}
+
+// It's a pairing of those who aren't left out, and no two of those would both switch to each other.
+pub spec fn is_stable<Name: Key + Owned>(
+  rankings: Map<Name, List<Name>>,
+  pairs: [(Name, Name)],
+  left_out: [Name],
+) -> Bool {
+  is_pairing(rankings, pairs)
+    and (every member in left_out { rankings.has(member) and partner_in(pairs, member) is none })
+    and every one, _ in rankings {
+      every other, _ in rankings {
+        left_out.has(one)
+          or left_out.has(other)
+          or not would_switch(rankings[one], partner_in(pairs, one), other)
+          or not would_switch(rankings[other], partner_in(pairs, other), one)
+      }
     }
 }

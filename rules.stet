@@ -14,10 +14,16 @@ pub spec fn is_well_formed(rankings: [List<Int>]) -> Bool {
 }
 
 // Where `member` comes in a ranking, counting from 0. Anyone who isn't in it comes after them all.
-pub spec fn rank_in(ranking: [Int], member: Int) -> Int { ranking.find(member) else ranking.size }
+pub spec fn rank_in<Member: Equal + Exact>(ranking: [Member], member: Member) -> Int {
+  ranking.find(member) else ranking.size
+}
 
 // The owner of this ranking would rather have `other` than their partner, or than being alone.
-pub spec fn would_switch(ranking: [Int], partner: Int?, other: Int) -> Bool {
+pub spec fn would_switch<Member: Equal + Exact>(
+  ranking: [Member],
+  partner: Member?,
+  other: Member,
+) -> Bool {
   if partner is some(current) {
     rank_in(ranking, other) < rank_in(ranking, current)
   } else {

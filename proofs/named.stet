@@ -45,3 +45,151 @@ proof fn counts_alike<Name: Key + Owned>(
     counts_alike(listed[..listed.size - 1], names, numbers[..numbers.size - 1], member)
   }
 }
+
+proof fn ranks_alike<Name: Key + Owned>(
+  listed: [Name],
+  names: [Name],
+  numbers: [Int],
+  member: Int,
+) {
+  require names.all_distinct(name => name) and are_names_of(listed, names, numbers)
+  require 0 <= member < names.size
+  claim listed.find(names[member]) == numbers.find(member)
+  claim listed.has(names[member]) == numbers.has(member)
+}
+
+// `name` is the name of this number, or they're both none.
+spec fn is_name_of<Name: Key + Owned>(name: Name?, names: [Name], number: Int?) -> Bool {
+  if number is some(member) {
+    0 <= member < names.size and name == names[member]
+  } else {
+    name is none
+  }
+}
+
+// These are the same pairing, by name and by number.
+spec fn are_pairs_of<Name: Key + Owned>(
+  pairs: [(Name, Name)],
+  names: [Name],
+  partners: [Int?],
+) -> Bool {
+  partners.size == names.size
+    and every member, name in names { is_name_of(partner_in(pairs, name), names, partners[member]) }
+}
+
+proof fn switches_alike<Name: Key + Owned>(
+  rankings: Map<Name, List<Name>>,
+  names: [Name],
+  by_number: [List<Int>],
+  member: Int,
+  partner: Int?,
+  partner_name: Name?,
+  other: Int,
+) {
+  require is_numbering(rankings, names, by_number) and is_name_of(partner_name, names, partner)
+  require 0 <= member < names.size and 0 <= other < names.size
+  claim would_switch(rankings[names[member]], partner_name, names[other])
+    == would_switch(by_number[member], partner, other)
+
+  ranks_alike(rankings[names[member]], names, by_number[member], other)
+  if partner is some(current) {
+    ranks_alike(rankings[names[member]], names, by_number[member], current)
+  }
+}
+
+proof fn stable_alike<Name: Key + Owned>(
+  rankings: Map<Name, List<Name>>,
+  names: [Name],
+  by_number: [List<Int>],
+  pairs: [(Name, Name)],
+  partners: [Int?],
+  left_out_names: [Name],
+  left_out: [Int],
+) {
+  require is_numbering(rankings, names, by_number) and are_names_of(left_out_names, names, left_out)
+  require are_pairs_of(pairs, names, partners)
+  require is_pairing(rankings, pairs) and rules.is_pairing(by_number, partners)
+  claim is_stable(rankings, pairs, left_out_names) == rules.is_stable(by_number, partners, left_out)
+
+  prove every member in 0..names.size { left_out_names.has(names[member]) == left_out.has(member) }
+  prove every one in 0..names.size {
+    every other in 0..names.size {
+      would_switch(rankings[names[one]], partner_in(pairs, names[one]), names[other])
+        == would_switch(by_number[one], partners[one], other)
+    }
+  } by {
+    switches_alike(
+      rankings,
+      names,
+      by_number,
+      one,
+      partners[one],
+      partner_in(pairs, names[one]),
+      other,
+    )
+  }
+}
+
+// Each is the other's partner, and nobody is their own.
+spec fn are_mutual(partners: [Int?]) -> Bool {
+  every member, entry in partners {
+    if entry is some(partner) {
+      0 <= partner < partners.size and partner != member and partners[partner] == member
+    }
+  }
+}
+
+// This is one of the pairs, by name.
+spec fn is_pair_of<Name: Key + Owned>(pair: (Name, Name), names: [Name], partners: [Int?]) -> Bool {
+  partners.size == names.size and any member, entry in partners {
+    entry is some(partner)
+      and member < partner < names.size
+      and pair.0 == names[member]
+      and pair.1 == names[partner]
+  }
+}
+
+// `pairs` has each of these pairs.
+spec fn has_pairs<Name: Key + Owned>(
+  pairs: [(Name, Name)],
+  names: [Name],
+  partners: [Int?],
+) -> Bool {
+  partners.size == names.size
+    and (every pair in pairs { is_pair_of(pair, names, partners) })
+    and every member, entry in partners {
+      if entry is some(partner) and member < partner {
+        partner < names.size and pairs.has((names[member], names[partner]))
+      }
+    }
+}
+
+proof fn partners_are_found<Name: Key + Owned>(
+  pairs: [(Name, Name)],
+  names: [Name],
+  partners: [Int?],
+) {
+  require names.all_distinct(name => name)
+    and are_mutual(partners)
+    and has_pairs(pairs, names, partners)
+  claim are_pairs_of(pairs, names, partners)
+}
+
+proof fn named_pairs_are_stable<Name: Key + Owned>(
+  rankings: Map<Name, List<Name>>,
+  names: [Name],
+  by_number: [List<Int>],
+  pairs: [(Name, Name)],
+  partners: [Int?],
+  left_out_names: [Name],
+  left_out: [Int],
+) {
+  require is_numbering(rankings, names, by_number) and are_names_of(left_out_names, names, left_out)
+  require are_mutual(partners) and has_pairs(pairs, names, partners)
+  require rules.is_stable(by_number, partners, left_out)
+  claim is_stable(rankings, pairs, left_out_names)
+
+  partners_are_found(pairs, names, partners)
+  prove is_pairing(rankings, pairs)
+  stable_alike(rankings, names, by_number, pairs, partners, left_out_names, left_out)
+}
