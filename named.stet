@@ -4,7 +4,9 @@ pub module
 
 part proofs/named
 
-import ./named_rules { has_mistake, is_pairing, is_stable, is_well_formed, partner_in }
+import ./named_rules {
+  has_mistake, is_pairing, is_stable, is_well_formed, lists_everyone_once, partner_in, times_listed,
+}
 import ./roommates { InvalidChoice }
 import ./rules { would_switch }
 
@@ -31,6 +33,12 @@ pub fn pair_up<Name: Key + Copy + Owned>(rankings: Map<Name, List<Name>>) -> Out
   claim if fails invalid { has_mistake(rankings, invalid) }
   claim never panics
   claim terminates
+
+  // Each member is in the answer exactly once: in a pair, unpaired or left out.
+  claim if succeeds and result is :stable(found) { lists_everyone_once(rankings, found, []) }
+  claim if succeeds and result is :impossible(impasse) {
+    lists_everyone_once(rankings, impasse.fallback, impasse.left_out)
+  }
 
   // Partners accept each other, nobody has two, and no two included members would both switch.
   claim if succeeds and result is :stable(found) { is_stable(rankings, found.pairs, []) }
@@ -59,6 +67,7 @@ pub fn pair_up<Name: Key + Copy + Owned>(rankings: Map<Name, List<Name>>) -> Out
     :stable(partners) => {
       found = pairing(names, partners, [])
       proof named_pairs_are_stable(rankings, names, by_number, found.pairs, partners, [], [])
+      proof everyone_is_listed(rankings, names, by_number, found, partners, [], [])
       :stable(found)
     }
     :impossible(impasse) => {
@@ -67,6 +76,10 @@ pub fn pair_up<Name: Key + Copy + Owned>(rankings: Map<Name, List<Name>>) -> Out
       fallback = pairing(names, impasse.fallback, impasse.left_out)
       proof named_pairs_are_stable(
         rankings, names, by_number, fallback.pairs, impasse.fallback, left_out, impasse.left_out,
+      )
+      prove impasse.left_out.all_distinct(member => member)
+      proof everyone_is_listed(
+        rankings, names, by_number, fallback, impasse.fallback, left_out, impasse.left_out,
       )
       :impossible(Impasse { circles, left_out, fallback })
     }
@@ -109,12 +122,15 @@ fn pairing<Name: Key + Copy + Owned>(
   left_out: [Int],
 ) -> Pairing<Name> {
   proved require partners.size == names.size and are_mutual(partners)
+  proved require names.all_distinct(name => name)
   claim has_pairs(result.pairs, names, partners)
+  claim has_listed(result.pairs, result.unpaired, names, partners, left_out, names.size)
   claim never panics
 
   excluded = Set.of(left_out)
   var pairs = List<(Name, Name)>(), unpaired = List<Name>()
   for member, entry in partners {
+    invariant has_listed(pairs, unpaired, names, partners, left_out, member)
     invariant every pair in pairs { is_pair_of(pair, names, partners) }
     invariant every done in 0..member {
       if partners[done] is some(partner) and done < partner {

@@ -3,6 +3,7 @@
 
 pub module
 
+import ./named { Pairing }
 import ./roommates { InvalidChoice }
 import ./rules { would_switch }
 
@@ -68,4 +69,29 @@ pub spec fn is_stable<Name: Key + Owned>(
           or not would_switch(rankings[other], partner_in(pairs, other), one)
       }
     }
+}
+
+// How many times a name appears in a pairing, or among those who are left out of it.
+pub spec fn times_listed<Name: Key + Owned>(
+  pairs: [(Name, Name)],
+  unpaired: [Name],
+  left_out: [Name],
+  name: Name,
+) -> Int {
+  pairs.count(pair => pair.0 == name)
+    + pairs.count(pair => pair.1 == name)
+    + unpaired.count_of(name)
+    + left_out.count_of(name)
+}
+
+// Each member is in exactly one place: a pair, `unpaired` or `left_out`. Nobody else is in any.
+pub spec fn lists_everyone_once<Name: Key + Owned>(
+  rankings: Map<Name, List<Name>>,
+  pairing: Pairing<Name>,
+  left_out: [Name],
+) -> Bool {
+  every name: Name {
+    times_listed(pairing.pairs, pairing.unpaired, left_out, name)
+      == if rankings.has(name) { 1 } else { 0 }
+  }
 }

@@ -193,3 +193,59 @@ proof fn named_pairs_are_stable<Name: Key + Owned>(
   prove is_pairing(rankings, pairs)
   stable_alike(rankings, names, by_number, pairs, partners, left_out_names, left_out)
 }
+
+// Everyone before `done` is listed once with their partner, if they aren't left out, and nobody
+// else is.
+spec fn has_listed<Name: Key + Owned>(
+  pairs: [(Name, Name)],
+  unpaired: [Name],
+  names: [Name],
+  partners: [Int?],
+  left_out: [Int],
+  done: Int,
+) -> Bool {
+  partners.size == names.size
+    and (every name in unpaired { names.has(name) })
+    and every member, name in names {
+      is_listed = if partners[member] is some(partner) {
+        min(member, partner) < done
+      } else {
+        member < done and not left_out.has(member)
+      }
+
+      times_listed(pairs, unpaired, [], name) == if is_listed { 1 } else { 0 }
+    }
+}
+
+proof fn everyone_is_listed<Name: Key + Owned>(
+  rankings: Map<Name, List<Name>>,
+  names: [Name],
+  by_number: [List<Int>],
+  found: Pairing<Name>,
+  partners: [Int?],
+  left_out_names: [Name],
+  left_out: [Int],
+) {
+  require is_numbering(rankings, names, by_number) and are_names_of(left_out_names, names, left_out)
+  require has_pairs(found.pairs, names, partners)
+    and has_listed(found.pairs, found.unpaired, names, partners, left_out, names.size)
+  require left_out.all_distinct(member => member)
+    and every member in left_out { partners[member] is none }
+  claim lists_everyone_once(rankings, found, left_out_names)
+
+  prove every member, name in names {
+    times_listed(found.pairs, found.unpaired, left_out_names, name) == 1
+  } by {
+    counts_alike(left_out_names, names, left_out, member)
+    prove left_out.count_of(member) == if left_out.has(member) { 1 } else { 0 }
+  }
+
+  prove every name: Name {
+    if not names.has(name) {
+      times_listed(found.pairs, found.unpaired, left_out_names, name) == 0
+    }
+  } by {
+    prove every pair in found.pairs { pair.0 != name and pair.1 != name }
+    prove not found.unpaired.has(name) and not left_out_names.has(name)
+  }
+}
