@@ -5,10 +5,11 @@ pub module
 part proofs/named
 
 import ./named_rules {
-  has_mistake, is_pairing, is_stable, is_well_formed, lists_everyone_once, partner_in, times_listed,
+  are_to_blame, has_mistake, is_odd_circle, is_pairing, is_stable, is_well_formed,
+  lists_everyone_once, partner_in, times_listed,
 }
 import ./roommates { InvalidChoice }
-import ./rules { would_switch }
+import ./rules { are_apart, one_before, sure_of, would_switch }
 
 // Its members are in the order of the rankings' keys.
 pub data Pairing<Name: Owned> { pairs: List<(Name, Name)>, unpaired: List<Name> }
@@ -46,6 +47,20 @@ pub fn pair_up<Name: Key + Copy + Owned>(rankings: Map<Name, List<Name>>) -> Out
     is_stable(rankings, impasse.fallback.pairs, impasse.left_out)
   }
 
+  // An impasse has at least one odd circle, each has no way out, and nobody is in two.
+  claim if succeeds and result is :impossible(impasse) {
+    impasse.circles.size > 0
+      and are_apart(impasse.circles)
+      and are_to_blame(rankings, impasse.circles, impasse.fallback.pairs)
+      and every circle in impasse.circles { is_odd_circle(rankings, circle) }
+  }
+
+  // The fallback leaves out just the last member of each circle.
+  claim if succeeds and result is :impossible(impasse) {
+    impasse.left_out.size == impasse.circles.size
+      and every at, circle in impasse.circles { circle.last() == impasse.left_out[at] }
+  }
+
   names = rankings.keys()
   by_number = numbered(names, rankings)
   proof well_formed_alike(rankings, names, by_number)
@@ -80,6 +95,11 @@ pub fn pair_up<Name: Key + Copy + Owned>(rankings: Map<Name, List<Name>>) -> Out
       prove impasse.left_out.all_distinct(member => member)
       proof everyone_is_listed(
         rankings, names, by_number, fallback, impasse.fallback, left_out, impasse.left_out,
+      )
+      proof named_circles_are_odd(rankings, names, by_number, circles, impasse.circles)
+      proof partners_are_found(fallback.pairs, names, impasse.fallback)
+      proof named_circles_are_to_blame(
+        rankings, names, by_number, circles, impasse.circles, fallback.pairs, impasse.fallback,
       )
       :impossible(Impasse { circles, left_out, fallback })
     }

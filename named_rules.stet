@@ -5,7 +5,7 @@ pub module
 
 import ./named { Pairing }
 import ./roommates { InvalidChoice }
-import ./rules { would_switch }
+import ./rules { one_before, sure_of, would_switch }
 
 // Each member ranks only other members, and none of them twice.
 pub spec fn is_well_formed<Name: Key + Owned>(rankings: Map<Name, List<Name>>) -> Bool {
@@ -93,5 +93,46 @@ pub spec fn lists_everyone_once<Name: Key + Owned>(
   every name: Name {
     times_listed(pairing.pairs, pairing.unpaired, left_out, name)
       == if rankings.has(name) { 1 } else { 0 }
+  }
+}
+
+// An odd number of different members, at least three. Each accepts both of their neighbors, and
+// prefers the next one around the circle to the one before.
+pub spec fn is_odd_circle<Name: Key + Owned>(
+  rankings: Map<Name, List<Name>>,
+  circle: [Name],
+) -> Bool {
+  circle.size >= 3
+    and circle.size % 2 == 1
+    and circle.all_distinct(member => member)
+    and every at, member in circle {
+      before = circle[if at == 0 { circle.size - 1 } else { at - 1 }]
+      next = circle[if at == circle.size - 1 { 0 } else { at + 1 }]
+      rankings.has(member)
+        and rankings[member].has(before)
+        and would_switch(rankings[member], before, next)
+    }
+}
+
+// These circles have no way out, as a ring that's merely odd may have. Their members only have
+// partners in their own circle, and whoever they'd rather have is sure of someone at least as good.
+pub spec fn are_to_blame<Name: Key + Owned>(
+  rankings: Map<Name, List<Name>>,
+  circles: [List<Name>],
+  pairs: [(Name, Name)],
+) -> Bool {
+  every circle in circles {
+    every member in circle {
+      rankings.has(member)
+        and (if partner_in(pairs, member) is some(partner) { circle.has(partner) })
+        and every other, _ in rankings {
+          not would_switch(rankings[member], one_before(circle, member), other)
+            or not would_switch(
+              rankings[other],
+              sure_of(circles, partner_in(pairs, other), other),
+              member,
+            )
+        }
+    }
   }
 }

@@ -70,7 +70,7 @@ pub spec fn is_odd_circle(rankings: [List<Int>], circle: [Int]) -> Bool {
 }
 
 // Nobody is in two of these circles.
-pub spec fn are_apart(circles: [List<Int>]) -> Bool {
+pub spec fn are_apart<Member: Equal + Exact>(circles: [List<Member>]) -> Bool {
   every at, circle in circles {
     every earlier in 0..at {
       every member in circle { not circles[earlier].has(member) }
@@ -79,13 +79,17 @@ pub spec fn are_apart(circles: [List<Int>]) -> Bool {
 }
 
 // Whom a member comes after, around a circle that they're in.
-pub spec fn one_before(circle: [Int], member: Int) -> Int {
+pub spec fn one_before<Member: Equal + Exact>(circle: [Member], member: Member) -> Member {
   at = circle.find(member) else return member
   circle[if at == 0 { circle.size - 1 } else { at - 1 }]
 }
 
 // Whom a member is sure of: the one before them if they're in a circle, and else their partner.
-pub spec fn sure_of(circles: [List<Int>], partner: Int?, member: Int) -> Int? {
+pub spec fn sure_of<Member: Equal + Exact>(
+  circles: [List<Member>],
+  partner: Member?,
+  member: Member,
+) -> Member? {
   at = circles.find_where(circle => circle.has(member)) else return partner
   one_before(circles[at], member)
 }

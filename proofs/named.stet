@@ -249,3 +249,148 @@ proof fn everyone_is_listed<Name: Key + Owned>(
     prove not found.unpaired.has(name) and not left_out_names.has(name)
   }
 }
+
+spec fn are_circles_of<Name: Key + Owned>(
+  listed: [List<Name>],
+  names: [Name],
+  circles: [List<Int>],
+) -> Bool {
+  listed.size == circles.size
+    and every at, circle in circles { are_names_of(listed[at], names, circle) }
+}
+
+proof fn named_circle_is_odd<Name: Key + Owned>(
+  rankings: Map<Name, List<Name>>,
+  names: [Name],
+  by_number: [List<Int>],
+  listed: [Name],
+  circle: [Int],
+) {
+  require is_numbering(rankings, names, by_number) and are_names_of(listed, names, circle)
+  require rules.is_odd_circle(by_number, circle)
+  claim is_odd_circle(rankings, listed)
+
+  prove every at, member in listed {
+    before = listed[if at == 0 { listed.size - 1 } else { at - 1 }]
+    next = listed[if at == listed.size - 1 { 0 } else { at + 1 }]
+    rankings[member].has(before) and would_switch(rankings[member], before, next)
+  } by {
+    before_at = if at == 0 { circle.size - 1 } else { at - 1 }
+    next_at = if at == circle.size - 1 { 0 } else { at + 1 }
+    switches_alike(
+      rankings,
+      names,
+      by_number,
+      circle[at],
+      circle[before_at],
+      listed[before_at],
+      circle[next_at],
+    )
+  }
+}
+
+proof fn named_circles_are_odd<Name: Key + Owned>(
+  rankings: Map<Name, List<Name>>,
+  names: [Name],
+  by_number: [List<Int>],
+  listed: [List<Name>],
+  circles: [List<Int>],
+) {
+  require is_numbering(rankings, names, by_number) and are_circles_of(listed, names, circles)
+  require are_apart(circles) and every circle in circles { rules.is_odd_circle(by_number, circle) }
+  claim are_apart(listed) and every circle in listed { is_odd_circle(rankings, circle) }
+
+  prove every at, circle in listed { is_odd_circle(rankings, circle) } by {
+    named_circle_is_odd(rankings, names, by_number, circle, circles[at])
+  }
+}
+
+proof fn ones_before_alike<Name: Key + Owned>(
+  listed: [Name],
+  names: [Name],
+  circle: [Int],
+  member: Int,
+) {
+  require names.all_distinct(name => name) and are_names_of(listed, names, circle)
+  require 0 <= member < names.size
+  claim is_name_of(one_before(listed, names[member]), names, one_before(circle, member))
+
+  ranks_alike(listed, names, circle, member)
+}
+
+proof fn sure_of_alike<Name: Key + Owned>(
+  listed: [List<Name>],
+  names: [Name],
+  circles: [List<Int>],
+  member: Int,
+  partner: Int?,
+  partner_name: Name?,
+) {
+  require names.all_distinct(name => name) and are_circles_of(listed, names, circles)
+  require 0 <= member < names.size and is_name_of(partner_name, names, partner)
+  claim is_name_of(
+    sure_of(listed, partner_name, names[member]),
+    names,
+    sure_of(circles, partner, member),
+  )
+
+  prove every at, circle in circles { listed[at].has(names[member]) == circle.has(member) } by {
+    ranks_alike(listed[at], names, circle, member)
+  }
+
+  prove listed.find_where(circle => circle.has(names[member]))
+    == circles.find_where(circle => circle.has(member))
+
+  if circles.find_where(circle => circle.has(member)) is some(at) {
+    ones_before_alike(listed[at], names, circles[at], member)
+  }
+}
+
+proof fn named_circles_are_to_blame<Name: Key + Owned>(
+  rankings: Map<Name, List<Name>>,
+  names: [Name],
+  by_number: [List<Int>],
+  listed: [List<Name>],
+  circles: [List<Int>],
+  pairs: [(Name, Name)],
+  partners: [Int?],
+) {
+  require is_numbering(rankings, names, by_number) and are_circles_of(listed, names, circles)
+  require are_pairs_of(pairs, names, partners) and rules.are_to_blame(by_number, circles, partners)
+  claim are_to_blame(rankings, listed, pairs)
+
+  prove every at, circle in listed {
+    every place, member in circle {
+      every number, other in names {
+        not would_switch(rankings[member], one_before(circle, member), other)
+          or not would_switch(
+            rankings[other],
+            sure_of(listed, partner_in(pairs, other), other),
+            member,
+          )
+      }
+    }
+  } by {
+    own = circles[at][place]
+    ones_before_alike(circle, names, circles[at], own)
+    switches_alike(
+      rankings,
+      names,
+      by_number,
+      own,
+      one_before(circles[at], own),
+      one_before(circle, member),
+      number,
+    )
+    sure_of_alike(listed, names, circles, number, partners[number], partner_in(pairs, other))
+    switches_alike(
+      rankings,
+      names,
+      by_number,
+      number,
+      sure_of(circles, partners[number], number),
+      sure_of(listed, partner_in(pairs, other), other),
+      own,
+    )
+  }
+}
