@@ -8,8 +8,8 @@ import ./named_rules {
   are_to_blame, has_mistake, is_odd_circle, is_pairing, is_stable, is_well_formed,
   lists_everyone_once, partner_in, times_listed,
 }
-import ./roommates { InvalidChoice }
-import ./rules { are_apart, one_before, sure_of, would_switch }
+import ./roommates { InvalidChoice, Partners }
+import ./rules { are_apart, one_before, rank_in, sure_of, would_switch }
 
 // Its members are in the order of the rankings' keys.
 pub data Pairing<Name: Owned> { pairs: List<(Name, Name)>, unpaired: List<Name> }
@@ -47,6 +47,11 @@ pub fn pair_up<Name: Key + Copy + Owned>(rankings: Map<Name, List<Name>>) -> Out
     is_stable(rankings, impasse.fallback.pairs, impasse.left_out)
   }
 
+  // It's only called impossible if no pairing at all is stable.
+  claim if succeeds and result is :impossible(_) {
+    every pairs: List<(Name, Name)> { not is_stable(rankings, pairs, []) }
+  }
+
   // An impasse has at least one odd circle, each has no way out, and nobody is in two.
   claim if succeeds and result is :impossible(impasse) {
     impasse.circles.size > 0
@@ -59,6 +64,15 @@ pub fn pair_up<Name: Key + Copy + Owned>(rankings: Map<Name, List<Name>>) -> Out
   claim if succeeds and result is :impossible(impasse) {
     impasse.left_out.size == impasse.circles.size
       and every at, circle in impasse.circles { circle.last() == impasse.left_out[at] }
+  }
+
+  // Nobody is left out needlessly: no pairing is stable with fewer left out, whoever they are.
+  claim if succeeds and result is :impossible(impasse) {
+    every pairs: List<(Name, Name)> {
+      every others: List<Name> {
+        if is_stable(rankings, pairs, others) { others.size >= impasse.left_out.size }
+      }
+    }
   }
 
   names = rankings.keys()
@@ -101,6 +115,14 @@ pub fn pair_up<Name: Key + Copy + Owned>(rankings: Map<Name, List<Name>>) -> Out
       proof named_circles_are_to_blame(
         rankings, names, by_number, circles, impasse.circles, fallback.pairs, impasse.fallback,
       )
+      prove every pairs: List<(Name, Name)> {
+        every others: List<Name> {
+          if is_stable(rankings, pairs, others) { others.size >= left_out.size }
+        }
+      } by {
+        no_fewer_by_name(rankings, names, by_number, pairs, others, left_out.size)
+      }
+
       :impossible(Impasse { circles, left_out, fallback })
     }
   }

@@ -394,3 +394,36 @@ proof fn named_circles_are_to_blame<Name: Key + Owned>(
     )
   }
 }
+
+// A stable pairing of the names gives one of their numbers, with as many left out.
+proof fn no_fewer_by_name<Name: Key + Owned>(
+  rankings: Map<Name, List<Name>>,
+  names: [Name],
+  by_number: [List<Int>],
+  pairs: [(Name, Name)],
+  left_out_names: [Name],
+  fewest: Int,
+) {
+  require is_numbering(rankings, names, by_number) and is_stable(rankings, pairs, left_out_names)
+  require names.size <= 1 << 48 and left_out_names.size <= 1 << 48
+  require every partners: Partners {
+    every others: List<Int> {
+      if rules.is_stable(by_number, partners, others) { others.size >= fewest }
+    }
+  }
+
+  claim left_out_names.size >= fewest
+
+  partners = names.map(name => if partner_in(pairs, name) is some(partner) {
+    names.find(partner)
+  } else {
+    none
+  })
+
+  left_out = left_out_names.map(name => rank_in(names, name))
+  prove are_names_of(left_out_names, names, left_out)
+  prove are_pairs_of(pairs, names, partners)
+  prove rules.is_pairing(by_number, partners)
+  stable_alike(rankings, names, by_number, pairs, partners, left_out_names, left_out)
+  prove rules.is_stable(by_number, partners, left_out)
+}
