@@ -5,8 +5,8 @@ pub module
 part proofs/named
 
 import ./named_rules {
-  are_to_blame, has_mistake, is_odd_circle, is_pairing, is_stable, is_well_formed,
-  lists_everyone_once, partner_in, times_listed,
+  are_in_order, is_in_order, are_to_blame, has_mistake, is_odd_circle, is_pairing, is_stable,
+  is_well_formed, lists_everyone_once, partner_in, times_listed,
 }
 import ./roommates { InvalidChoice, Partners }
 import ./rules { are_apart, one_before, rank_in, sure_of, would_switch }
@@ -75,6 +75,16 @@ pub fn pair_up<Name: Key + Copy + Owned>(rankings: Map<Name, List<Name>>) -> Out
     }
   }
 
+  // The answer follows the order of the rankings' keys, which settles who is last in each circle.
+  claim if succeeds and result is :stable(found) {
+    is_in_order(rankings.keys(), found.pairs, found.unpaired)
+  }
+
+  claim if succeeds and result is :impossible(impasse) {
+    is_in_order(rankings.keys(), impasse.fallback.pairs, impasse.fallback.unpaired)
+      and are_in_order(rankings.keys(), impasse.circles)
+  }
+
   names = rankings.keys()
   by_number = numbered(names, rankings)
   proof well_formed_alike(rankings, names, by_number)
@@ -111,6 +121,7 @@ pub fn pair_up<Name: Key + Copy + Owned>(rankings: Map<Name, List<Name>>) -> Out
         rankings, names, by_number, fallback, impasse.fallback, left_out, impasse.left_out,
       )
       proof named_circles_are_odd(rankings, names, by_number, circles, impasse.circles)
+      proof named_circles_are_in_order(names, circles, impasse.circles)
       proof partners_are_found(fallback.pairs, names, impasse.fallback)
       proof named_circles_are_to_blame(
         rankings, names, by_number, circles, impasse.circles, fallback.pairs, impasse.fallback,
@@ -166,13 +177,18 @@ fn pairing<Name: Key + Copy + Owned>(
   proved require partners.size == names.size and are_mutual(partners)
   proved require names.all_distinct(name => name)
   claim has_pairs(result.pairs, names, partners)
+    and is_in_order(names, result.pairs, result.unpaired)
   claim has_listed(result.pairs, result.unpaired, names, partners, left_out, names.size)
   claim never panics
 
+  prove every member, name in names { rank_in(names, name) == member }
   excluded = Set.of(left_out)
   var pairs = List<(Name, Name)>(), unpaired = List<Name>()
   for member, entry in partners {
     invariant has_listed(pairs, unpaired, names, partners, left_out, member)
+    invariant is_in_order(names, pairs, unpaired)
+    invariant every pair in pairs { rank_in(names, pair.0) < member }
+    invariant every name in unpaired { rank_in(names, name) < member }
     invariant every pair in pairs { is_pair_of(pair, names, partners) }
     invariant every done in 0..member {
       if partners[done] is some(partner) and done < partner {

@@ -5,7 +5,7 @@ pub module
 
 import ./named { Pairing }
 import ./roommates { InvalidChoice }
-import ./rules { one_before, sure_of, would_switch }
+import ./rules { one_before, rank_in, sure_of, would_switch }
 
 // Each member ranks only other members, and none of them twice.
 pub spec fn is_well_formed<Name: Key + Owned>(rankings: Map<Name, List<Name>>) -> Bool {
@@ -134,5 +134,33 @@ pub spec fn are_to_blame<Name: Key + Owned>(
             )
         }
     }
+  }
+}
+
+// Each pair, the list of pairs and `unpaired` are all in the order of `names`.
+pub spec fn is_in_order<Name: Key + Owned>(
+  names: [Name],
+  pairs: [(Name, Name)],
+  unpaired: [Name],
+) -> Bool {
+  (every pair in pairs { rank_in(names, pair.0) < rank_in(names, pair.1) })
+    and (every at in 1..pairs.size {
+      rank_in(names, pairs[at - 1].0) < rank_in(names, pairs[at].0)
+    })
+    and every at in 1..unpaired.size {
+      rank_in(names, unpaired[at - 1]) < rank_in(names, unpaired[at])
+    }
+}
+
+// Each circle starts with whichever of its members is first in `names`, and they're sorted by
+// those.
+pub spec fn are_in_order<Name: Key + Owned>(names: [Name], circles: [List<Name>]) -> Bool {
+  every at, circle in circles {
+    circle.size > 0
+      and (every member in circle { rank_in(names, circle[0]) <= rank_in(names, member) })
+      and every earlier in 0..at {
+        circles[earlier].size > 0
+          and rank_in(names, circles[earlier][0]) < rank_in(names, circle[0])
+      }
   }
 }

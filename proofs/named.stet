@@ -427,3 +427,15 @@ proof fn no_fewer_by_name<Name: Key + Owned>(
   stable_alike(rankings, names, by_number, pairs, partners, left_out_names, left_out)
   prove rules.is_stable(by_number, partners, left_out)
 }
+
+proof fn named_circles_are_in_order<Name: Key + Owned>(
+  names: [Name],
+  listed: [List<Name>],
+  circles: [List<Int>],
+) {
+  require names.all_distinct(name => name) and are_circles_of(listed, names, circles)
+  require rules.are_in_order(circles)
+  claim are_in_order(names, listed)
+
+  prove every member, name in names { rank_in(names, name) == member }
+}
