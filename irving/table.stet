@@ -6,10 +6,11 @@
 
 part rotations, proofs/rotations, proofs/table
 
+import cost
 import ./group { Choice, unranked }
 import ./proofs/partitions { chaser_of, is_stable_partition }
 import ./proofs/permutations
-import ../rules { is_well_formed, rank_in }
+import ../rules { is_well_formed, rank_in, size_of }
 
 // Each marker is a rank in that member's own ranking.
 type Table {
@@ -51,6 +52,7 @@ pub fn final_chases(rankings: [List<Int>]) -> List<Int> {
 fn after_proposals(take choices: List<List<Choice>>) -> Table {
   proved require is_mirrored(choices)
   claim result.choices == old choices and result.is_settled()
+  claim cost.steps() <= 10 * size_of(old choices) + 10
   claim never panics
   claim terminates
 
@@ -58,7 +60,12 @@ fn after_proposals(take choices: List<List<Choice>>) -> Table {
   top = List.filled(size, Size(0))
   last: List<Size> = choices.map(ranking => ranking.size)
   var table = Table { choices, first: top, second: top, last }
+  spec choice_count = table.choices.sum(ranking => ranking.size)
+  prove table.last.sum() == choice_count and table.first.sum() == 0
   for newcomer in 0..size {
+    invariant cost.steps()
+      <= 4 * size + 8 + 4 * newcomer + table.first.sum() + 3 * (choice_count - table.last.sum())
+
     var proposer: Size? = newcomer
     while proposer is some(member) {
       invariant if proposer is some(free) { free <= newcomer }
@@ -70,12 +77,15 @@ fn after_proposals(take choices: List<List<Choice>>) -> Table {
         }
       }
 
+      invariant cost.steps() + (if proposer is none { 0 } else { 3 })
+        <= 4 * size + 12 + 4 * newcomer + table.first.sum() + 3 * (choice_count - table.last.sum())
       decreases table.last.sum() + if proposer is none { 0 } else { 1 }
 
       proposer = table.propose(member)
     }
   }
 
+  proof markers_are_in_range(table)
   proof proposers_hold_proposals(table)
   table
 }
@@ -99,11 +109,13 @@ fn Table.propose(edit self, member: Size) -> Size? {
         and (result == other or @is_held(other) == (old self).is_held(other)))
   }
 
+  claim cost.steps() <= @first.sum() - (old @first).sum() + 1
   claim never panics
   claim terminates
 
   while @has_first(member) and @is_refused(member, @first[member]) {
     invariant @is_valid() and not @is_held(member)
+    invariant cost.steps() <= @first.sum() - (old @first).sum()
     decreases @choices[member].size - @first[member]
 
     @first[member] += 1
