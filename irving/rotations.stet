@@ -18,18 +18,30 @@ fn Table.eliminate_rotations(edit self) {
   proved require @is_settled()
   claim @is_settled() and @choices == old @choices
   claim every member in 0..@choices.size { @has_two_at_most(member) }
+  claim cost.steps() <= 25 * size_of(@choices) + 5
   claim never panics
   claim terminates
 
   var walk = Walk { path: [], marks: List.filled(@choices.size, Mark.unvisited) }
+  proof markers_are_in_range(self)
+  spec full_budget = @budget(walk)
+  prove full_budget <= 20 * size_of(@choices)
   for start in 0..@choices.size {
-    while not walk.path.is_empty() or @is_undecided(walk, start) {
-      decreases @work_left(walk)
+    invariant walk.path.is_empty()
+    invariant cost.steps() <= @choices.size + 5 + 2 * start + full_budget - @budget(walk)
 
+    while not walk.path.is_empty() or @is_undecided(walk, start) {
+      invariant cost.steps() <= @choices.size + 7 + 2 * start + full_budget - @budget(walk)
+      decreases @work_left(walk.marks)
+
+      spec marks = walk.marks
       if walk.path.is_empty() { walk.visit(start) }
+      proof fewer_are_live(self, self, marks, walk.marks, [])
       @resolve_next_rotation(edit walk)
     }
   }
+
+  proof markers_are_in_range(self)
 }
 
 fn Table.is_undecided(self, walk: Walk, member: Size) -> Bool {
@@ -43,28 +55,40 @@ fn Table.resolve_next_rotation(edit self, edit walk: Walk) {
     if mark == :in_circle { walk.marks[member] == :in_circle }
   }
 
-  claim @work_left(walk) < (old self).work_left(old walk)
+  claim @work_left(walk.marks) < (old self).work_left(old walk.marks)
+  claim cost.steps() < (old self).budget(old walk) - @budget(walk)
   claim never panics
   claim terminates
 
   rotation = @find_rotation(edit walk)
+  spec was = self
+  spec marks = walk.marks
+  proof fewer_are_live(old self, was, old walk.marks, marks, [])
   if @is_odd_circle(rotation) {
     walk.mark_all(rotation, :in_circle)
     proof circle_is_closed(self, rotation, walk.marks)
+    proof fewer_are_live(was, self, marks, walk.marks, rotation)
   } else {
     walk.mark_all(rotation, :unvisited)
-    spec was = self
     @eliminate(rotation)
     proof chain_survives(was, self, rotation, walk.path)
+    proof fewer_are_live(was, self, marks, walk.marks, [])
   }
+
+  prove @work_left(walk.marks) + rotation.size <= (old self).work_left(old walk.marks)
 
   // If the end of the path has no second choice left, then nor has anyone before it.
   if walk.path.last() is some(end) and not @has_second(end) {
+    spec stuck = walk
+    prove every at, member in walk.path { not @has_second(member) } by {
+      if @has_second(member) { chain_has_seconds(self, walk.path, at) }
+    }
+
     walk.mark_all(walk.path.take(), :unvisited)
+    proof fewer_are_live(self, self, stuck.marks, walk.marks, stuck.path)
   }
 
   proof circles_stay_closed(old self, self, old walk.marks, walk.marks)
-  proof fewer_outside_circles(old walk.marks, walk.marks)
 }
 
 // Extends the path until it runs into itself, and takes that cycle off its end.
@@ -80,6 +104,16 @@ fn Table.find_rotation(edit self, edit walk: Walk) -> List<Size> {
       and (walk.marks[member] == :in_circle) == ((old walk.marks)[member] == :in_circle)
   }
 
+  claim every member in 0..@choices.size {
+    if @is_live(walk.marks, member) { (old self).is_live(old walk.marks, member) }
+  }
+
+  claim cost.steps()
+    <= 5 * (walk.path.size - old walk.path.size)
+      + 8 * result.size
+      + 5
+      + @second.sum()
+      - (old @second).sum()
   claim never panics
   claim terminates
 
@@ -90,6 +124,12 @@ fn Table.find_rotation(edit self, edit walk: Walk) -> List<Size> {
       (walk.marks[member] == :in_circle) == ((old walk.marks)[member] == :in_circle)
     }
 
+    invariant every member in 0..@choices.size {
+      if @is_live(walk.marks, member) { (old self).is_live(old walk.marks, member) }
+    }
+
+    invariant cost.steps()
+      <= 5 * (walk.path.size - old walk.path.size) + @second.sum() - (old @second).sum()
     decreases walk.marks.count(mark => mark != :on_path)
 
     member = walk.path[walk.path.size - 1]
@@ -119,12 +159,14 @@ fn Table.find_second(edit self, member: Size) {
     other == member or @second[other] == (old @second)[other]
   }
 
+  claim cost.steps() <= @second.sum() - (old @second).sum() + 1
   claim never panics
   claim terminates
 
   @second[member] = max(@second[member], @first[member] + 1)
   while @is_refused(member, @second[member]) {
     invariant @is_settled() and @first[member] < @second[member] <= @last[member]
+    invariant cost.steps() <= @second.sum() - (old @second).sum()
     decreases @last[member] - @second[member]
 
     @second[member] += 1
@@ -136,6 +178,7 @@ fn Table.find_second(edit self, member: Size) {
 fn Table.is_odd_circle(self, rotation: [Size]) -> Bool {
   proved require @is_settled() and @is_rotation(rotation)
   claim every member in rotation { @is_trapped(rotation, member) == result }
+  claim cost.steps() <= rotation.size + 1
   claim never panics
 
   proof all_or_none_are_trapped(self, rotation)
@@ -148,7 +191,8 @@ fn Table.eliminate(edit self, rotation: [Size]) {
   proved require @is_settled() and @is_rotation(rotation)
   proved require every member in rotation { not @is_trapped(rotation, member) }
   claim @has_moved(old self, rotation) and @is_settled() and @is_pruned_from(old self)
-  claim @last.sum() < (old @last).sum()
+  claim @last.sum() + rotation.size <= (old @last).sum()
+  claim cost.steps() <= rotation.size
   claim never panics
 
   for at, member in rotation {
@@ -182,6 +226,7 @@ fn Walk.mark_all(edit self, members: [Size], mark: Mark) {
     @marks[member] == if members.has(member) { mark } else { (old @marks)[member] }
   }
 
+  claim cost.steps() <= members.size
   claim never panics
 
   for member in members { @marks[member] = mark }

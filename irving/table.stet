@@ -32,10 +32,12 @@ type Table {
 pub fn final_chases(rankings: [List<Int>]) -> List<Int> {
   proved require is_well_formed(rankings)
   claim is_stable_partition(rankings, result)
+  claim cost.steps() <= 60 * size_of(rankings) + 40
   claim never panics
   claim terminates
 
   choices = group.choices_of(rankings)
+  prove size_of(choices) == size_of(rankings)
   var table = after_proposals(choices)
   table.eliminate_rotations()
 
