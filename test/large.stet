@@ -1,12 +1,16 @@
-// Runs very large groups through the built package, checks each answer, and prints how long it
-// took.
+// Runs very large groups through the built package, by number and by name. It checks each answer,
+// and holds each call to the time that README.md promises.
 
 import random
 import roommates { Outcome, Partners }
 import ../named
 
-// Each group takes under a second. Any quadratic step would take many minutes.
-const time_limit = 60s
+const limit_by_number = 1s
+const limit_by_name = 2s
+
+// What `yardstick` takes under `stet test --scripts`, on the machine that README.md's times are
+// for.
+const usual_yardstick = 200ms
 
 fn main() {
   _ = solved("3,000 members who rank everyone", complete(3_000))
@@ -23,41 +27,81 @@ fn main() {
     panic("some circles weren't found")
   }
 
-  solve_by_name(circles(300_000, 3))
+  _ = solved("one member who ranks 500,000, and is ranked by them all", star(500_000))
 }
 
-fn solve_by_name(triangles: [List<Int>]) {
-  var rankings = Map<Text, List<Text>>()
-  for member, ranking in triangles { rankings["#{member}"] = ranking.map(other => "#{other}") }
-
+// Times a fixed job that shares no code with the package, and that jumps around in memory as it
+// does.
+fn yardstick() -> Duration {
   started = Clock.monotonic()
-  outcome = named.pair_up(rankings) catch invalid { panic("{invalid}") }
-  report("the same circles by name", started)
-
-  count = triangles.size / 3
-  :impossible(impasse) = outcome else panic("the circles weren't found")
-  if impasse.left_out.size != count or impasse.fallback.pairs.size != count {
-    panic("each circle should give one pair, and leave out one member")
-  }
+  var rng = random.new(3), items = List.filled_by(10_000_000, at => at)
+  rng.shuffle(edit items)
+  if items.is_sorted() { panic("the shuffle did nothing") }
+  Clock.monotonic() - started
 }
 
-fn report(title: Str, started: MonotonicTime) {
-  elapsed = Clock.monotonic() - started
-  Console.print("{title}: {elapsed.ms()} ms")
-  if elapsed > time_limit { panic("that took too long") }
+// A slower or busier machine gets longer, in proportion, and a call gets five tries.
+fn timed<Answer: Owned>(title: Str, limit: Duration, call: fn() -> Answer) -> Answer {
+  for _ in 0..5 {
+    allowed = max(limit, limit * yardstick().ms() / usual_yardstick.ms())
+    started = Clock.monotonic()
+    answer = call()
+    elapsed = Clock.monotonic() - started
+    Console.print("{title}: {elapsed.ms()} ms, out of {allowed.ms()}")
+    if elapsed < allowed { return answer }
+  }
+
+  panic("that took too long")
 }
 
 fn solved(title: Str, rankings: [List<Int>]) -> Outcome {
-  started = Clock.monotonic()
-  outcome = roommates.pair_up(rankings)
-  report(title, started)
+  outcome = timed(title, limit_by_number, () => {
+    roommates.pair_up(rankings) catch invalid { panic("{invalid}") }
+  })
 
   match outcome {
     :stable(partners) => check_stable(rankings, partners, Set())
     :impossible(impasse) => check_stable(rankings, impasse.fallback, Set.of(impasse.left_out))
   }
 
+  by_name = with_names(rankings)
+  named_outcome = timed("  by name", limit_by_name, () => {
+    named.pair_up(by_name) catch invalid { panic("{invalid}") }
+  })
+
+  if named_outcome != outcome_by_name(outcome) { panic("the answer by name is different") }
   outcome
+}
+
+fn name_of(member: Int) -> Text { "#{member}" }
+
+fn with_names(rankings: [List<Int>]) -> Map<Text, List<Text>> {
+  var by_name = Map<Text, List<Text>>()
+  for member, ranking in rankings { by_name[name_of(member)] = ranking.map(name_of) }
+  by_name
+}
+
+fn outcome_by_name(outcome: Outcome) -> named.Outcome<Text> {
+  match outcome {
+    :stable(partners) => :stable(pairing_by_name(partners, Set()))
+    :impossible(impasse) => :impossible(named.Impasse {
+      circles: impasse.circles.map(circle => circle.map(name_of)),
+      left_out: impasse.left_out.map(name_of),
+      fallback: pairing_by_name(impasse.fallback, Set.of(impasse.left_out)),
+    })
+  }
+}
+
+fn pairing_by_name(partners: Partners, left_out: Set<Int>) -> named.Pairing<Text> {
+  included =
+    List.filled_by(partners.size, member => member).filter(member => not left_out.has(member))
+  named.Pairing {
+    pairs: included.filter_map(member => {
+      partner = try partners[member]
+      if member < partner { (name_of(member), name_of(partner)) } else { none }
+    }),
+    unpaired: included.filter(member => partners[member] is none).map(name_of),
+  }
 }
 
 fn check_stable(rankings: [List<Int>], partners: Partners, left_out: Set<Int>) {
@@ -100,6 +144,13 @@ fn sparse(size: Int, friendships: Int) -> List<List<Int>> {
 fn shuffled(take rankings: List<List<Int>>) -> List<List<Int>> {
   var rng = random.new(2)
   for edit ranking in rankings { rng.shuffle(edit ranking) }
+  rankings
+}
+
+// The hub ranks the others in the opposite order to their proposals, so each displaces the last.
+fn star(size: Int) -> List<List<Int>> {
+  var rankings: List<List<Int>> = List.filled(size + 1, [0])
+  rankings[0] = List.filled_by(size, rank => size - rank)
   rankings
 }
 
