@@ -5,7 +5,7 @@ pub module
 part proofs/named
 
 import ./named_rules {
-  are_in_order, is_in_order, are_to_blame, has_mistake, is_odd_circle, is_pairing, is_stable,
+  are_in_order, are_to_blame, has_mistake, is_in_order, is_odd_circle, is_pairing, is_stable,
   is_well_formed, lists_everyone_once, partner_in, times_listed,
 }
 import ./roommates { InvalidChoice, Partners }
@@ -113,6 +113,8 @@ pub fn pair_up<Name: Key + Copy + Owned>(rankings: Map<Name, List<Name>>) -> Out
       circles = impasse.circles.map(circle => names_of(names, circle))
       left_out = names_of(names, impasse.left_out)
       fallback = pairing(names, impasse.fallback, impasse.left_out)
+
+      // Each rule that holds of the numbers carries over to the names.
       proof named_pairs_are_stable(
         rankings, names, by_number, fallback.pairs, impasse.fallback, left_out, impasse.left_out,
       )
@@ -181,7 +183,6 @@ fn pairing<Name: Key + Copy + Owned>(
   claim has_listed(result.pairs, result.unpaired, names, partners, left_out, names.size)
   claim never panics
 
-  prove every member, name in names { rank_in(names, name) == member }
   excluded = Set.of(left_out)
   var pairs = List<(Name, Name)>(), unpaired = List<Name>()
   for member, entry in partners {

@@ -152,8 +152,7 @@ pub spec fn is_in_order<Name: Key + Owned>(
     }
 }
 
-// Each circle starts with whichever of its members is first in `names`, and they're sorted by
-// those.
+// Each circle starts with its member who's first in `names`, and they're sorted by those.
 pub spec fn are_in_order<Name: Key + Owned>(names: [Name], circles: [List<Name>]) -> Bool {
   every at, circle in circles {
     circle.size > 0

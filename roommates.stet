@@ -88,6 +88,7 @@ pub fn pair_up(rankings: [List<Int>]) -> Outcome fails InvalidChoice<Int> {
   proof circles.split_is_stable(rankings, chases, split, left_out)
   if split.circles.is_empty() { return :stable(split.partners) }
 
+  // The circles show the caller why, and each one costs any stable pairing a member.
   proof circles.circles_are_odd(rankings, chases, split)
   proof circles.circles_are_to_blame(rankings, chases, split)
   prove every partners: Partners {

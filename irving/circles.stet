@@ -6,12 +6,9 @@ part proofs/circles
 
 import cost
 import ./proofs/partitions {
-  beats_chaser, chaser_of, is_cycle, is_permutation_of_members, is_stable_partition, is_trail,
+  chaser_of, is_cycle, is_permutation_of_members, is_stable_partition, is_trail,
 }
-import ../rules {
-  are_apart, are_in_order, are_to_blame, is_odd_circle, is_stable, one_before, sure_of,
-  would_switch,
-}
+import ../rules { are_apart, are_in_order, are_to_blame, is_odd_circle, is_stable, one_before }
 
 pub data Split { partners: List<Int?>, circles: List<List<Int>> }
 
@@ -27,6 +24,8 @@ pub fn split(chases: [Int]) -> Split {
   var is_seen = List.filled(chases.size, false)
   for start in 0..chases.size {
     invariant pairs_neighbors(chases, partners) and are_odd_cycles(chases, circles, partners)
+
+    // Each cycle is paid for by its members, who are only seen once.
     invariant cost.steps() <= 3 * chases.size + 10 + start + 12 * is_seen.count(seen => seen)
     invariant circles.size <= start
       and every done in 0..start { is_seen[done] or chases[done] == done }

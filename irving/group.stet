@@ -112,11 +112,8 @@ fn mentions_of(rankings: [List<Int>]) -> List<List<Mention>> {
 
   var mentions = List.filled(rankings.size, List<Mention>())
   for member, ranking in rankings {
-    invariant mentions.sum(list => list.size) == rankings[..member].sum(each => each.size)
-
     for rank, other in ranking {
       invariant mentions.sum(list => list.size) == rankings[..member].sum(each => each.size) + rank
-      invariant every at in 0..rank { mentions[ranking[at]].has(Mention { member, rank: at }) }
 
       mentions[other].push(Mention { member, rank })
     }

@@ -25,13 +25,11 @@ fn Table.eliminate_rotations(edit self) {
   var walk = Walk { path: [], marks: List.filled(@choices.size, Mark.unvisited) }
   proof markers_are_in_range(self)
   spec full_budget = @budget(walk)
-  prove full_budget <= 20 * size_of(@choices)
   for start in 0..@choices.size {
     invariant walk.path.is_empty()
     invariant cost.steps() <= @choices.size + 5 + 2 * start + full_budget - @budget(walk)
 
     while not walk.path.is_empty() or @is_undecided(walk, start) {
-      invariant cost.steps() <= @choices.size + 7 + 2 * start + full_budget - @budget(walk)
       decreases @work_left(walk.marks)
 
       spec marks = walk.marks
@@ -197,7 +195,6 @@ fn Table.eliminate(edit self, rotation: [Size]) {
 
   for at, member in rotation {
     invariant @has_moved(old self, rotation[..at])
-    invariant @last.sum() + at <= (old @last).sum()
 
     proof second_choice_gains(old self, rotation, member)
     prove every earlier in 0..at {

@@ -37,7 +37,6 @@ pub fn final_chases(rankings: [List<Int>]) -> List<Int> {
   claim terminates
 
   choices = group.choices_of(rankings)
-  prove size_of(choices) == size_of(rankings)
   var table = after_proposals(choices)
   table.eliminate_rotations()
 
@@ -63,11 +62,7 @@ fn after_proposals(take choices: List<List<Choice>>) -> Table {
   last: List<Size> = choices.map(ranking => ranking.size)
   var table = Table { choices, first: top, second: top, last }
   spec choice_count = table.choices.sum(ranking => ranking.size)
-  prove table.last.sum() == choice_count and table.first.sum() == 0
   for newcomer in 0..size {
-    invariant cost.steps()
-      <= 4 * size + 8 + 4 * newcomer + table.first.sum() + 3 * (choice_count - table.last.sum())
-
     var proposer: Size? = newcomer
     while proposer is some(member) {
       invariant if proposer is some(free) { free <= newcomer }
@@ -79,6 +74,7 @@ fn after_proposals(take choices: List<List<Choice>>) -> Table {
         }
       }
 
+      // Each refusal moves a `first` down, and each displacement moves a `last` up.
       invariant cost.steps() + (if proposer is none { 0 } else { 3 })
         <= 4 * size + 12 + 4 * newcomer + table.first.sum() + 3 * (choice_count - table.last.sum())
       decreases table.last.sum() + if proposer is none { 0 } else { 1 }
@@ -117,7 +113,6 @@ fn Table.propose(edit self, member: Size) -> Size? {
 
   while @has_first(member) and @is_refused(member, @first[member]) {
     invariant @is_valid() and not @is_held(member)
-    invariant cost.steps() <= @first.sum() - (old @first).sum()
     decreases @choices[member].size - @first[member]
 
     @first[member] += 1

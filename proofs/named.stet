@@ -92,9 +92,6 @@ proof fn switches_alike<Name: Key + Owned>(
     == would_switch(by_number[member], partner, other)
 
   ranks_alike(rankings[names[member]], names, by_number[member], other)
-  if partner is some(current) {
-    ranks_alike(rankings[names[member]], names, by_number[member], current)
-  }
 }
 
 proof fn stable_alike<Name: Key + Owned>(
@@ -189,13 +186,12 @@ proof fn named_pairs_are_stable<Name: Key + Owned>(
   require rules.is_stable(by_number, partners, left_out)
   claim is_stable(rankings, pairs, left_out_names)
 
-  partners_are_found(pairs, names, partners)
   prove is_pairing(rankings, pairs)
+
   stable_alike(rankings, names, by_number, pairs, partners, left_out_names, left_out)
 }
 
-// Everyone before `done` is listed once with their partner, if they aren't left out, and nobody
-// else is.
+// Everyone before `done` who isn't left out is listed once, as are their partners. Nobody else is.
 spec fn has_listed<Name: Key + Owned>(
   pairs: [(Name, Name)],
   unpaired: [Name],
@@ -237,16 +233,6 @@ proof fn everyone_is_listed<Name: Key + Owned>(
     times_listed(found.pairs, found.unpaired, left_out_names, name) == 1
   } by {
     counts_alike(left_out_names, names, left_out, member)
-    prove left_out.count_of(member) == if left_out.has(member) { 1 } else { 0 }
-  }
-
-  prove every name: Name {
-    if not names.has(name) {
-      times_listed(found.pairs, found.unpaired, left_out_names, name) == 0
-    }
-  } by {
-    prove every pair in found.pairs { pair.0 != name and pair.1 != name }
-    prove not found.unpaired.has(name) and not left_out_names.has(name)
   }
 }
 
@@ -314,8 +300,6 @@ proof fn ones_before_alike<Name: Key + Owned>(
   require names.all_distinct(name => name) and are_names_of(listed, names, circle)
   require 0 <= member < names.size
   claim is_name_of(one_before(listed, names[member]), names, one_before(circle, member))
-
-  ranks_alike(listed, names, circle, member)
 }
 
 proof fn sure_of_alike<Name: Key + Owned>(
@@ -333,13 +317,6 @@ proof fn sure_of_alike<Name: Key + Owned>(
     names,
     sure_of(circles, partner, member),
   )
-
-  prove every at, circle in circles { listed[at].has(names[member]) == circle.has(member) } by {
-    ranks_alike(listed[at], names, circle, member)
-  }
-
-  prove listed.find_where(circle => circle.has(names[member]))
-    == circles.find_where(circle => circle.has(member))
 
   if circles.find_where(circle => circle.has(member)) is some(at) {
     ones_before_alike(listed[at], names, circles[at], member)
@@ -372,7 +349,6 @@ proof fn named_circles_are_to_blame<Name: Key + Owned>(
     }
   } by {
     own = circles[at][place]
-    ones_before_alike(circle, names, circles[at], own)
     switches_alike(
       rankings,
       names,
@@ -421,11 +397,9 @@ proof fn no_fewer_by_name<Name: Key + Owned>(
   })
 
   left_out = left_out_names.map(name => rank_in(names, name))
-  prove are_names_of(left_out_names, names, left_out)
   prove are_pairs_of(pairs, names, partners)
   prove rules.is_pairing(by_number, partners)
   stable_alike(rankings, names, by_number, pairs, partners, left_out_names, left_out)
-  prove rules.is_stable(by_number, partners, left_out)
 }
 
 proof fn named_circles_are_in_order<Name: Key + Owned>(
@@ -436,6 +410,4 @@ proof fn named_circles_are_in_order<Name: Key + Owned>(
   require names.all_distinct(name => name) and are_circles_of(listed, names, circles)
   require rules.are_in_order(circles)
   claim are_in_order(names, listed)
-
-  prove every member, name in names { rank_in(names, name) == member }
 }

@@ -8,8 +8,7 @@ import ../named
 const limit_by_number = 1s
 const limit_by_name = 2s
 
-// What `yardstick` takes under `stet test --scripts`, on the machine that README.md's times are
-// for.
+// What `yardstick` takes under `stet test --scripts`, on the machine that README.md was timed on.
 const usual_yardstick = 200ms
 
 fn main() {
@@ -30,8 +29,7 @@ fn main() {
   _ = solved("one member who ranks 500,000, and is ranked by them all", star(500_000))
 }
 
-// Times a fixed job that shares no code with the package, and that jumps around in memory as it
-// does.
+// Times a fixed job that shares no code with the package, but jumps around in memory as it does.
 fn yardstick() -> Duration {
   started = Clock.monotonic()
   var rng = random.new(3), items = List.filled_by(10_000_000, at => at)

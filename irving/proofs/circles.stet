@@ -74,41 +74,7 @@ pub proof fn circles_are_odd(rankings: [List<Int>], chases: [Int], found: Split)
   claim every circle in found.circles { is_odd_circle(rankings, circle) }
 }
 
-proof fn one_before_is_chaser(chases: [Int], cycle: [Int], member: Int) {
-  require is_permutation_of_members(chases) and is_cycle(chases, cycle) and cycle.has(member)
-  claim one_before(cycle, member) == chaser_of(chases, member)
-  claim cycle.has(chases[member]) and cycle.has(chaser_of(chases, member))
-
-  if cycle.find(member) is some(at) {
-    prove chases[cycle[if at == 0 { cycle.size - 1 } else { at - 1 }]] == member
-    prove chases[member] == cycle[if at == cycle.size - 1 { 0 } else { at + 1 }]
-  }
-}
-
-// Everyone is sure of someone who's at least as good as their chaser.
-proof fn sure_of_chaser(
-  rankings: [List<Int>],
-  chases: [Int],
-  found: Split,
-  member: Int,
-  other: Int,
-) {
-  require is_stable_partition(rankings, chases) and found.is_of(chases)
-  require 0 <= member < rankings.size
-  require would_switch(
-    rankings[member],
-    sure_of(found.circles, found.partners[member], member),
-    other,
-  )
-  claim beats_chaser(rankings, chases, member, other)
-
-  if found.circles.find_where(circle => circle.has(member)) is some(at) {
-    one_before_is_chaser(chases, found.circles[at], member)
-  } else {
-    prove not ends_a_circle(found.circles, member)
-  }
-}
-
+// Everyone is sure of someone at least as good as their chaser, and no two members beat that.
 pub proof fn circles_are_to_blame(rankings: [List<Int>], chases: [Int], found: Split) {
   require is_stable_partition(rankings, chases) and found.is_of(chases)
   claim are_to_blame(rankings, found.circles, found.partners)
@@ -119,21 +85,5 @@ pub proof fn circles_are_to_blame(rankings: [List<Int>], chases: [Int], found: S
         and circle.has(chases[member])
         and circle.has(chaser_of(chases, member))
     }
-  } by {
-    one_before_is_chaser(chases, circle, member)
-  }
-
-  prove every member in 0..rankings.size {
-    every other in 0..rankings.size {
-      if would_switch(
-        rankings[member],
-        sure_of(found.circles, found.partners[member], member),
-        other,
-      ) {
-        beats_chaser(rankings, chases, member, other)
-      }
-    }
-  } by {
-    sure_of_chaser(rankings, chases, found, member, other)
   }
 }

@@ -45,6 +45,7 @@ spec fn Comparison.strays(self, member: Int) -> Bool {
   @is_ahead(member) and @partners[member] != @chases[member]
 }
 
+// A stray who doesn't chase a loser.
 spec fn Comparison.is_spare(self, member: Int) -> Bool {
   @strays(member) and not @loses(@chases[member])
 }
@@ -67,8 +68,6 @@ proof fn neighbors_alternate(both: Comparison, member: Int) {
   require both.is_valid() and both.has_member(member)
   require both.chases[both.chases[member]] != member
   claim both.is_spare(member) or both.is_ahead(member) != both.is_ahead(both.chases[member])
-
-  if both.loses(both.chases[member]) { chaser_of_loser_strays(both, both.chases[member]) }
 }
 
 proof fn odd_cycle_has_spare(both: Comparison, cycle: [Int]) {
@@ -88,8 +87,8 @@ proof fn odd_cycle_has_spare(both: Comparison, cycle: [Int]) {
   }
 }
 
-// The losers' chasers and the spare strays each lead to a different member, who's a loser or is
-// left out.
+// The losers' chasers and the spare strays are all different. Each is left out, or else has a loser
+// for a partner, and the chasers alone are as many as the losers.
 proof fn spares_are_left_out(both: Comparison, spares: [Int]) {
   require both.is_valid() and spares.all_distinct(member => member)
   require every member in spares { both.is_spare(member) }

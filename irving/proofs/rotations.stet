@@ -333,7 +333,7 @@ proof fn circles_stay_closed(was: Table, now: Table, old_marks: [Mark], marks: [
   claim now.has_closed_circles(marks)
 }
 
-// Nobody has come back to life, and these members are no longer live.
+// If no member has become live and those in `gone` have stopped, the count falls by that many.
 proof fn fewer_are_live(was: Table, now: Table, old_marks: [Mark], marks: [Mark], gone: [Size]) {
   require marks.size == old_marks.size and gone.all_distinct(member => member)
   require every member in 0..marks.size {
