@@ -297,7 +297,27 @@ proof fn elimination_settles(was: Table, now: Table, rotation: [Size]) {
     }
   }
 
-  prove now.is_valid()
+  // This is a lemma of its own to keep the search short, since importers don't get proofs/found/.
+  pruning_keeps_valid(was, now)
+}
+
+// A refusal stands once shortlists are pruned, and only refusals lie between `first` and `second`.
+proof fn pruning_keeps_valid(was: Table, now: Table) {
+  require was.is_valid() and now.is_pruned_from(was) and now.second == was.second
+  require every member in 0..now.choices.size {
+    now.first[member] <= now.last[member]
+      and (now.first[member] == was.first[member]
+        or (now.first[member] == was.second[member] and now.is_refused(member, was.first[member])))
+  }
+
+  require every holder in 0..now.choices.size {
+    if now.holds_proposal(holder) {
+      held = now.choices[holder][now.last[holder]]
+      now.first[held.member] == held.rank_back and held.rank_back < now.choices[held.member].size
+    }
+  }
+
+  claim now.is_valid()
 }
 
 // Only those who held a member of the rotation have pruned anyone, so each link of the path stands.
