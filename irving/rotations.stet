@@ -96,14 +96,9 @@ fn Table.find_rotation(edit self, edit walk: Walk) -> List<Size> {
   claim @is_rotation(result)
     and @is_chain(walk.path)
     and every member in result { not walk.path.has(member) }
-  claim walk.marks.size == @choices.size
+  claim @has_only_visited(old walk.marks, walk.marks)
   claim every member in 0..@choices.size {
     (walk.marks[member] == :on_path) == (walk.path.has(member) or result.has(member))
-      and (walk.marks[member] == :in_circle) == ((old walk.marks)[member] == :in_circle)
-  }
-
-  claim every member in 0..@choices.size {
-    if @is_live(walk.marks, member) { (old self).is_live(old walk.marks, member) }
   }
 
   claim cost.steps()
@@ -118,14 +113,7 @@ fn Table.find_rotation(edit self, edit walk: Walk) -> List<Size> {
   loop {
     invariant @can_continue(walk) and walk.path.size > 0
     invariant @choices == old @choices and @first == old @first and @last == old @last
-    invariant every member in 0..@choices.size {
-      (walk.marks[member] == :in_circle) == ((old walk.marks)[member] == :in_circle)
-    }
-
-    invariant every member in 0..@choices.size {
-      if @is_live(walk.marks, member) { (old self).is_live(old walk.marks, member) }
-    }
-
+    invariant @has_only_visited(old walk.marks, walk.marks)
     invariant cost.steps()
       <= 5 * (walk.path.size - old walk.path.size) + @second.sum() - (old @second).sum()
     decreases walk.marks.count(mark => mark != :on_path)

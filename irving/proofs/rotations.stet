@@ -85,6 +85,14 @@ spec fn Table.is_pruned_from(self, was: Table) -> Bool {
   }
 }
 
+// The only marks that have changed are of members with a second choice, who were put on the path.
+spec fn Table.has_only_visited(self, old_marks: [Mark], marks: [Mark]) -> Bool {
+  marks.size == @choices.size and old_marks.size == marks.size and every member in 0..marks.size {
+    marks[member] == old_marks[member]
+      or (old_marks[member] == :unvisited and marks[member] == :on_path and @has_second(member))
+  }
+}
+
 // The member is on the path, or could still be put on it.
 spec fn Table.is_live(self, marks: [Mark], member: Int) -> Bool {
   @has_member(member)
