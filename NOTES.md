@@ -10,9 +10,12 @@
 2. I have at most one partner, and I'm my partner's partner.
 3. No two included members would both rather have each other than what they got.
 4. We're only told that it's impossible when no stable pairing exists, and we're shown an odd circle
-   in which each of us prefers the next member to the one before.
+   in which each of us prefers the next member to the one before. It's one that we can't get out of.
 5. The fallback leaves out exactly one member of each circle, and is stable among everyone else.
-6. Well-formed rankings always get an answer, and a mistake in them is reported and never guessed at.
+6. I'm never left out needlessly: the rest couldn't be stable with fewer of us left out.
+7. Well-formed rankings always get an answer, and a mistake in them is reported and never guessed at.
+8. All of that holds by name too, where I'm listed exactly once: in a pair, unpaired or left out.
+9. The time that a call takes is in proportion to the number of members and choices.
 
 ## Other rules
 - Having any acceptable partner is better than having none.

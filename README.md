@@ -45,22 +45,33 @@ expect roommates.pair_up([[1, 2], [2, 0], [0, 1]])
 - A ranking that has a stranger, its own member or a repeat makes the call fail with an `InvalidChoice`, which says whose ranking it is and what's wrong.
 - A circle starts with whichever of its members comes first in the rankings. Each member prefers the next to the one before, and the last is the one who's left out.
 - The same rankings, in the same order, always get the same answer. If several pairings are stable, it's one of them, and not necessarily the fairest.
-- Time and memory grow in proportion to the number of members and choices. 3,000 numbered members who all rank one another take under a second, as do 500,000 who rank about eight each.
+- Time and memory grow in proportion to the number of members and choices. 3,000 numbered members who all rank one another take under a second, as do 500,000 who rank about eight each. With short Text names, each takes under two.
 
 ## What's proved
-These hold for every call of `roommates.pair_up`, and are proved of the algorithm itself, with no check of its answer at run time. The claims are in roommates.stet, and their terms are in rules.stet.
+These hold for every call of `roommates.pair_up` and of `named.pair_up`. They're proved of the algorithm itself, with no check of its answer at run time. The claims are at the top of those two functions, and their terms are in rules.stet and named_rules.stet.
 
 - Partners always find each other acceptable, and nobody has two.
+- Everyone is accounted for. By number, each member has one entry. By name, each is in the pairs, the unpaired or the left out exactly once, and no other name is.
 - In a stable pairing, no two members both prefer each other to their result.
 - Impossibility is only reported if no stable pairing exists, and always with at least one circle. Each circle is odd, each of its members prefers the next to the one before, and nobody is in two.
-- The fallback leaves out exactly one member of each circle, and is stable among those who remain.
+- Each circle has no way out. Whomever one of its members prefers to the member before them won't switch to them from what they're sure of. That's the one before them if they're in a circle, and otherwise their result in the fallback.
+- The fallback leaves out exactly one member of each circle, the last, and is stable among those who remain.
+- Nobody is left out needlessly. No smaller set of members, whoever they are, could be left out so that the rest have a stable pairing.
+- Each circle starts with its member who comes first in the rankings. The circles, the named pairs and the unpaired all follow that order too.
 - Well-formed rankings always get an answer. Any others are refused, for a mistake that they really have. The call always ends, and never panics unless memory runs out.
 
-`named.pair_up` numbers the members and calls that function. With Text names, it's proved to number the rankings faithfully, to end and not to panic.
+By number, the work is also proved to be in proportion to the input: at most 100 steps for each member and each choice, and 100 more.
+
+### Where the proofs stop
+- By name, they cover keys that are a Text, an Int, or the sample record in proved.stet. To have them for another type, put a claim on your own function that calls the package, as slow/importer.sh does.
+- A step is Stet's unit of work, which is roughly one pass of a loop. The bound says nothing about seconds or memory, or about turning names into numbers and back.
+- They don't say which of several stable pairings is returned, or which of several mistakes is reported.
 
 ## What's only tested
-- Turning the answer, or a mistake, back into names, and refusing a name only if it's a stranger's.
-- The order of the circles, where each one starts, and the order of named pairs.
-- The running time, on groups of up to 1.2 million members (test/large.stet).
+- The running time, by number and by name. test/large.stet runs seven groups of up to 1.2 million members, including both of the sizes above and some that are built to be slow. It fails if a call's best of five tries takes a second by number, or two by name. A machine that's slower at a fixed job gets longer in proportion.
+- That members with names get the same pairing as they would with numbers.
+- The wording of a mistake's message.
 
-As a check on the claims themselves, tests/model.tests compares the package with a search of every pairing, for all groups of four and random groups of up to ten.
+Memory use is neither proved nor tested.
+
+As a check on the claims themselves, tests/model.tests compares the package with a search of every pairing and every set of members to leave out, for all groups of four and random groups of up to ten.
