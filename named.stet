@@ -187,10 +187,16 @@ fn pairing<Name: Key + Copy + Owned>(
   var pairs = List<(Name, Name)>(), unpaired = List<Name>()
   for member, entry in partners {
     invariant has_listed(pairs, unpaired, names, partners, left_out, member)
+
+    // Both lists stay in order, since each only has members who came before this one.
     invariant is_in_order(names, pairs, unpaired)
     invariant every pair in pairs { rank_in(names, pair.0) < member }
     invariant every name in unpaired { rank_in(names, name) < member }
+
+    // Each pair is a real one.
     invariant every pair in pairs { is_pair_of(pair, names, partners) }
+
+    // No pair has been missed.
     invariant every done in 0..member {
       if partners[done] is some(partner) and done < partner {
         pairs.has((names[done], names[partner]))

@@ -46,18 +46,6 @@ proof fn counts_alike<Name: Key + Owned>(
   }
 }
 
-proof fn ranks_alike<Name: Key + Owned>(
-  listed: [Name],
-  names: [Name],
-  numbers: [Int],
-  member: Int,
-) {
-  require names.all_distinct(name => name) and are_names_of(listed, names, numbers)
-  require 0 <= member < names.size
-  claim listed.find(names[member]) == numbers.find(member)
-  claim listed.has(names[member]) == numbers.has(member)
-}
-
 // `name` is the name of this number, or they're both none.
 spec fn is_name_of<Name: Key + Owned>(name: Name?, names: [Name], number: Int?) -> Bool {
   if number is some(member) {
@@ -90,8 +78,6 @@ proof fn switches_alike<Name: Key + Owned>(
   require 0 <= member < names.size and 0 <= other < names.size
   claim would_switch(rankings[names[member]], partner_name, names[other])
     == would_switch(by_number[member], partner, other)
-
-  ranks_alike(rankings[names[member]], names, by_number[member], other)
 }
 
 proof fn stable_alike<Name: Key + Owned>(
