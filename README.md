@@ -54,7 +54,7 @@ These hold for every call of `roommates.pair_up` and of `named.pair_up`. They're
 - Everyone is accounted for. By number, each member has one entry. By name, each is in the pairs, the unpaired or the left out exactly once, and no other name is.
 - In a stable pairing, no two members both prefer each other to their result.
 - Impossibility is only reported if no stable pairing exists, and always with at least one circle. Each circle is odd, each of its members prefers the next to the one before, and nobody is in two.
-- Each circle has no way out. Whomever one of its members prefers to the member before them won't switch to them from what they're sure of. That's the one before them if they're in a circle, and otherwise their result in the fallback.
+- Each circle is to blame, since it has no way out. Say that everyone in a circle is sure of the member before them, and everyone else of their result in the fallback. Then nobody whom a circle's member would rather have would switch to them.
 - The fallback leaves out exactly one member of each circle, the last, and is stable among those who remain.
 - Nobody is left out needlessly. No smaller set of members, whoever they are, could be left out so that the rest have a stable pairing.
 - Each circle starts with its member who comes first in the rankings. The circles, the named pairs and the unpaired all follow that order too.
@@ -64,6 +64,7 @@ By number, the work is also proved to be in proportion to the input: at most 100
 
 ### Where the proofs stop
 - By name, they cover keys that are a Text, an Int, or the sample record in proved.stet. To have them for another type, put a claim on your own function that calls the package, as slow/importer.sh does.
+- A function of yours that calls the package can't yet prove its own `claim terminates`, though the package's is proved.
 - A step is Stet's unit of work, which is roughly one pass of a loop. The bound says nothing about seconds or memory, or about turning names into numbers and back.
 - They don't say which of several stable pairings is returned, or which of several mistakes is reported.
 
