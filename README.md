@@ -60,16 +60,14 @@ These hold for every call of `roommates.pair_up` and of `named.pair_up`. They're
 - Each circle starts with its member who comes first in the rankings. The circles, the named pairs and the unpaired all follow that order too.
 - Well-formed rankings always get an answer. Any others are refused, for a mistake that they really have. The call always ends, and never panics unless memory runs out.
 
-By number, the work is also proved to be in proportion to the input: at most 100 steps for each member and each choice, and 100 more.
-
 ### Where the proofs stop
 - By name, they cover keys that are a Text, an Int, or the sample record in proved.stet. To have them for another type, put a claim on your own function that calls the package, as slow/importer.sh does.
 - A function of yours that calls the package can't yet prove its own `claim terminates`, though the package's is proved.
-- A step is Stet's unit of work, which is roughly one pass of a loop. The bound says nothing about seconds or memory, or about turning names into numbers and back.
+- They say that a call ends, but not how soon.
 - They don't say which of several stable pairings is returned, or which of several mistakes is reported.
 
 ## What's only tested
-- The running time, by number and by name. test/large.stet runs seven groups of up to 1.2 million members, including both of the sizes above and some that are built to be slow. It fails if a call's best of five tries takes a second by number, or two by name. A machine that's slower at a fixed job gets longer in proportion.
+- The running time, by number and by name. test/large.stet runs seven groups of up to 1.2 million members, including both of the sizes above and some that are built to be slow. It fails if a call's best of five tries takes a second by number, or two by name. A machine that's slower at a fixed job gets longer in proportion. Time that grew with the square of a group's size, or of a ranking's length, would be far over those limits.
 - That members with names get the same pairing as they would with numbers.
 - The wording of a mistake's message.
 

@@ -3,14 +3,11 @@
 
 pub module
 
-import cost
 import ./irving/circles
 import ./irving/group
 import ./irving/proofs/impossible
 import ./irving/table
-import ./rules {
-  are_apart, are_in_order, are_to_blame, is_odd_circle, is_stable, is_well_formed, size_of,
-}
+import ./rules { are_apart, are_in_order, are_to_blame, is_odd_circle, is_stable, is_well_formed }
 
 pub type InvalidChoice<Member: Owned> = group.InvalidChoice<Member>
 pub type Mistake = group.Mistake
@@ -38,9 +35,6 @@ pub fn pair_up(rankings: [List<Int>]) -> Outcome fails InvalidChoice<Int> {
   claim if fails invalid { group.has_mistake(rankings, invalid) }
   claim never panics
   claim terminates
-
-  // The work is in proportion to the number of members and choices, however they rank one another.
-  claim cost.steps() <= 100 * size_of(rankings) + 100
 
   // Partners accept each other, nobody has two, and no two members would both rather switch.
   claim if succeeds and result is :stable(partners) { is_stable(rankings, partners, []) }

@@ -119,8 +119,3 @@ pub spec fn are_in_order(circles: [List<Int>]) -> Bool {
       }
   }
 }
-
-// The number of members and choices, which is what the running time is measured against.
-pub spec fn size_of<Choice: Exact>(rankings: [List<Choice>]) -> Int {
-  rankings.size + rankings.sum(ranking => ranking.size)
-}

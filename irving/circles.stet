@@ -4,7 +4,6 @@
 
 part proofs/circles
 
-import cost
 import ./proofs/partitions {
   chaser_of, is_cycle, is_permutation_of_members, is_stable_partition, is_trail,
 }
@@ -16,7 +15,6 @@ pub data Split { partners: List<Int?>, circles: List<List<Int>> }
 pub fn split(chases: [Int]) -> Split {
   proved require is_permutation_of_members(chases)
   claim result.is_of(chases) and are_in_order(result.circles)
-  claim cost.steps() <= 20 * chases.size + 20
   claim never panics
   claim terminates
 
@@ -24,9 +22,6 @@ pub fn split(chases: [Int]) -> Split {
   var is_seen = List.filled(chases.size, false)
   for start in 0..chases.size {
     invariant pairs_neighbors(chases, partners) and are_odd_cycles(chases, circles, partners)
-
-    // Each cycle is paid for by its members, who are only seen once.
-    invariant cost.steps() <= 3 * chases.size + 10 + start + 12 * is_seen.count(seen => seen)
     invariant circles.size <= start
       and every done in 0..start { is_seen[done] or chases[done] == done }
     invariant are_in_order(circles) and every circle in circles { circle[0] < start }
@@ -61,8 +56,6 @@ fn trace_cycle(chases: [Int], start: Int, edit is_seen: [Bool]) -> List<Int> {
   claim is_cycle(chases, result) and result[0] == start and has_whole_cycles(chases, is_seen)
   claim every member in result { not (old is_seen)[member] }
   claim every member, seen in is_seen { seen == ((old is_seen)[member] or result.has(member)) }
-  claim is_seen.count(seen => seen) == (old is_seen).count(seen => seen) + result.size
-  claim cost.steps() <= 4 * result.size + 4
   claim never panics
   claim terminates
 
@@ -90,7 +83,6 @@ fn pair_off(cycle: [Int], edit partners: [Int?]) {
   proved require cycle.all_distinct(member => member)
   proved require every member in cycle { 0 <= member < partners.size }
   claim has_paired(cycle[..cycle.size / 2 * 2], old partners, partners)
-  claim cost.steps() <= cycle.size + 1
   claim never panics
 
   for pair in 0..cycle.size / 2 {

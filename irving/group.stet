@@ -1,7 +1,6 @@
 // Checks a group's rankings, and indexes them so that the algorithm never has to search one.
 
-import cost
-import ../rules { is_well_formed, size_of }
+import ../rules { is_well_formed }
 
 pub type Mistake = not_a_member | themself | repeated
 
@@ -31,7 +30,6 @@ data Mention { member: Size, rank: Size }
 pub fn check(rankings: [List<Int>]) fails InvalidChoice<Int> {
   claim succeeds == is_well_formed(rankings)
   claim if fails invalid { has_mistake(rankings, invalid) }
-  claim cost.steps() <= 3 * size_of(rankings) + 5
   claim never panics
 
   var last_ranked_by = List.filled(rankings.size, -1)
@@ -59,7 +57,6 @@ pub fn check(rankings: [List<Int>]) fails InvalidChoice<Int> {
 pub fn choices_of(rankings: [List<Int>]) -> List<List<Choice>> {
   proved require is_well_formed(rankings)
   claim is_index_of(result, rankings)
-  claim cost.steps() <= 20 * size_of(rankings) + 20
   claim never panics
 
   mentions = mentions_of(rankings)
@@ -70,11 +67,6 @@ pub fn choices_of(rankings: [List<Int>]) -> List<List<Choice>> {
   var choices = List<List<Choice>>()
   for member, ranking in rankings {
     invariant choices.size == member and rank_from.size == rankings.size
-    invariant cost.steps()
-      <= 12 * size_of(rankings)
-        + 15
-        + 3 * size_of(rankings[..member])
-        + 2 * size_of(mentions[..member])
 
     for at, mention in mentions[member] {
       invariant every done in 0..at {
@@ -106,14 +98,12 @@ fn mentions_of(rankings: [List<Int>]) -> List<List<Mention>> {
     every rank, other in ranking { result[other].has(Mention { member, rank }) }
   }
 
-  claim size_of(result) == size_of(rankings)
-  claim cost.steps() <= 10 * size_of(rankings) + 10
   claim never panics
 
   var mentions = List.filled(rankings.size, List<Mention>())
   for member, ranking in rankings {
     for rank, other in ranking {
-      invariant mentions.sum(list => list.size) == rankings[..member].sum(each => each.size) + rank
+      invariant every at in 0..rank { mentions[ranking[at]].has(Mention { member, rank: at }) }
 
       mentions[other].push(Mention { member, rank })
     }

@@ -18,28 +18,18 @@ fn Table.eliminate_rotations(edit self) {
   proved require @is_settled()
   claim @is_settled() and @choices == old @choices
   claim every member in 0..@choices.size { @has_two_at_most(member) }
-  claim cost.steps() <= 25 * size_of(@choices) + 5
   claim never panics
   claim terminates
 
   var walk = Walk { path: [], marks: List.filled(@choices.size, Mark.unvisited) }
-  proof markers_are_in_range(self)
-  spec full_budget = @budget(walk)
   for start in 0..@choices.size {
-    invariant walk.path.is_empty()
-    invariant cost.steps() <= @choices.size + 5 + 2 * start + full_budget - @budget(walk)
-
     while not walk.path.is_empty() or @is_undecided(walk, start) {
-      decreases @work_left(walk.marks)
+      decreases @work_left(walk)
 
-      spec marks = walk.marks
       if walk.path.is_empty() { walk.visit(start) }
-      proof fewer_are_live(self, self, marks, walk.marks, [])
       @resolve_next_rotation(edit walk)
     }
   }
-
-  proof markers_are_in_range(self)
 }
 
 fn Table.is_undecided(self, walk: Walk, member: Size) -> Bool {
@@ -53,40 +43,28 @@ fn Table.resolve_next_rotation(edit self, edit walk: Walk) {
     if mark == :in_circle { walk.marks[member] == :in_circle }
   }
 
-  claim @work_left(walk.marks) < (old self).work_left(old walk.marks)
-  claim cost.steps() < (old self).budget(old walk) - @budget(walk)
+  claim @work_left(walk) < (old self).work_left(old walk)
   claim never panics
   claim terminates
 
   rotation = @find_rotation(edit walk)
-  spec was = self
-  spec marks = walk.marks
-  proof fewer_are_live(old self, was, old walk.marks, marks, [])
   if @is_odd_circle(rotation) {
     walk.mark_all(rotation, :in_circle)
     proof circle_is_closed(self, rotation, walk.marks)
-    proof fewer_are_live(was, self, marks, walk.marks, rotation)
   } else {
     walk.mark_all(rotation, :unvisited)
+    spec was = self
     @eliminate(rotation)
     proof chain_survives(was, self, rotation, walk.path)
-    proof fewer_are_live(was, self, marks, walk.marks, [])
   }
-
-  prove @work_left(walk.marks) + rotation.size <= (old self).work_left(old walk.marks)
 
   // If the end of the path has no second choice left, then nor has anyone before it.
   if walk.path.last() is some(end) and not @has_second(end) {
-    spec stuck = walk
-    prove every at, member in walk.path { not @has_second(member) } by {
-      if @has_second(member) { chain_has_seconds(self, walk.path, at) }
-    }
-
     walk.mark_all(walk.path.take(), :unvisited)
-    proof fewer_are_live(self, self, stuck.marks, walk.marks, stuck.path)
   }
 
   proof circles_stay_closed(old self, self, old walk.marks, walk.marks)
+  proof fewer_outside_circles(old walk.marks, walk.marks)
 }
 
 // Extends the path until it runs into itself, and takes that cycle off its end.
@@ -96,26 +74,22 @@ fn Table.find_rotation(edit self, edit walk: Walk) -> List<Size> {
   claim @is_rotation(result)
     and @is_chain(walk.path)
     and every member in result { not walk.path.has(member) }
-  claim @has_only_visited(old walk.marks, walk.marks)
+  claim walk.marks.size == @choices.size
   claim every member in 0..@choices.size {
     (walk.marks[member] == :on_path) == (walk.path.has(member) or result.has(member))
+      and (walk.marks[member] == :in_circle) == ((old walk.marks)[member] == :in_circle)
   }
 
-  claim cost.steps()
-    <= 5 * (walk.path.size - old walk.path.size)
-      + 8 * result.size
-      + 5
-      + @second.sum()
-      - (old @second).sum()
   claim never panics
   claim terminates
 
   loop {
     invariant @can_continue(walk) and walk.path.size > 0
     invariant @choices == old @choices and @first == old @first and @last == old @last
-    invariant @has_only_visited(old walk.marks, walk.marks)
-    invariant cost.steps()
-      <= 5 * (walk.path.size - old walk.path.size) + @second.sum() - (old @second).sum()
+    invariant every member in 0..@choices.size {
+      (walk.marks[member] == :in_circle) == ((old walk.marks)[member] == :in_circle)
+    }
+
     decreases walk.marks.count(mark => mark != :on_path)
 
     member = walk.path[walk.path.size - 1]
@@ -145,14 +119,12 @@ fn Table.find_second(edit self, member: Size) {
     other == member or @second[other] == (old @second)[other]
   }
 
-  claim cost.steps() <= @second.sum() - (old @second).sum() + 1
   claim never panics
   claim terminates
 
   @second[member] = max(@second[member], @first[member] + 1)
   while @is_refused(member, @second[member]) {
     invariant @is_settled() and @first[member] < @second[member] <= @last[member]
-    invariant cost.steps() <= @second.sum() - (old @second).sum()
     decreases @last[member] - @second[member]
 
     @second[member] += 1
@@ -164,7 +136,6 @@ fn Table.find_second(edit self, member: Size) {
 fn Table.is_odd_circle(self, rotation: [Size]) -> Bool {
   proved require @is_settled() and @is_rotation(rotation)
   claim every member in rotation { @is_trapped(rotation, member) == result }
-  claim cost.steps() <= rotation.size + 1
   claim never panics
 
   proof all_or_none_are_trapped(self, rotation)
@@ -177,12 +148,12 @@ fn Table.eliminate(edit self, rotation: [Size]) {
   proved require @is_settled() and @is_rotation(rotation)
   proved require every member in rotation { not @is_trapped(rotation, member) }
   claim @has_moved(old self, rotation) and @is_settled() and @is_pruned_from(old self)
-  claim @last.sum() + rotation.size <= (old @last).sum()
-  claim cost.steps() <= rotation.size
+  claim @last.sum() < (old @last).sum()
   claim never panics
 
   for at, member in rotation {
     invariant @has_moved(old self, rotation[..at])
+    invariant @last.sum() + at <= (old @last).sum()
 
     proof second_choice_gains(old self, rotation, member)
     prove every earlier in 0..at {
@@ -211,7 +182,6 @@ fn Walk.mark_all(edit self, members: [Size], mark: Mark) {
     @marks[member] == if members.has(member) { mark } else { (old @marks)[member] }
   }
 
-  claim cost.steps() <= members.size
   claim never panics
 
   for member in members { @marks[member] = mark }

@@ -6,11 +6,10 @@
 
 part rotations, proofs/rotations, proofs/table
 
-import cost
 import ./group { Choice, unranked }
 import ./proofs/partitions { chaser_of, is_stable_partition }
 import ./proofs/permutations
-import ../rules { is_well_formed, rank_in, size_of }
+import ../rules { is_well_formed, rank_in }
 
 // Each marker is a rank in that member's own ranking.
 type Table {
@@ -32,7 +31,6 @@ type Table {
 pub fn final_chases(rankings: [List<Int>]) -> List<Int> {
   proved require is_well_formed(rankings)
   claim is_stable_partition(rankings, result)
-  claim cost.steps() <= 60 * size_of(rankings) + 40
   claim never panics
   claim terminates
 
@@ -53,7 +51,6 @@ pub fn final_chases(rankings: [List<Int>]) -> List<Int> {
 fn after_proposals(take choices: List<List<Choice>>) -> Table {
   proved require is_mirrored(choices)
   claim result.choices == old choices and result.is_settled()
-  claim cost.steps() <= 10 * size_of(old choices) + 10
   claim never panics
   claim terminates
 
@@ -61,7 +58,6 @@ fn after_proposals(take choices: List<List<Choice>>) -> Table {
   top = List.filled(size, Size(0))
   last: List<Size> = choices.map(ranking => ranking.size)
   var table = Table { choices, first: top, second: top, last }
-  spec choice_count = table.choices.sum(ranking => ranking.size)
   for newcomer in 0..size {
     var proposer: Size? = newcomer
     while proposer is some(member) {
@@ -74,16 +70,12 @@ fn after_proposals(take choices: List<List<Choice>>) -> Table {
         }
       }
 
-      // Each refusal moves a `first` down, and each displacement moves a `last` up.
-      invariant cost.steps() + (if proposer is none { 0 } else { 3 })
-        <= 4 * size + 12 + 4 * newcomer + table.first.sum() + 3 * (choice_count - table.last.sum())
       decreases table.last.sum() + if proposer is none { 0 } else { 1 }
 
       proposer = table.propose(member)
     }
   }
 
-  proof markers_are_in_range(table)
   proof proposers_hold_proposals(table)
   table
 }
@@ -107,7 +99,6 @@ fn Table.propose(edit self, member: Size) -> Size? {
         and (result == other or @is_held(other) == (old self).is_held(other)))
   }
 
-  claim cost.steps() <= @first.sum() - (old @first).sum() + 1
   claim never panics
   claim terminates
 

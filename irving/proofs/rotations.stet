@@ -85,33 +85,10 @@ spec fn Table.is_pruned_from(self, was: Table) -> Bool {
   }
 }
 
-// The only marks that have changed are of members with a second choice, who were put on the path.
-spec fn Table.has_only_visited(self, old_marks: [Mark], marks: [Mark]) -> Bool {
-  marks.size == @choices.size and old_marks.size == marks.size and every member in 0..marks.size {
-    marks[member] == old_marks[member]
-      or (old_marks[member] == :unvisited and marks[member] == :on_path and @has_second(member))
-  }
-}
+// Each rotation either prunes a shortlist or marks a circle, so this always goes down.
+spec fn Table.work_left(self, walk: Walk) -> Int { @last.sum() + outside_circles(walk.marks) }
 
-// The member is on the path, or could still be put on it.
-spec fn Table.is_live(self, marks: [Mark], member: Int) -> Bool {
-  @has_member(member)
-    and marks.size == @choices.size
-    and (marks[member] == :on_path
-      or (marks[member] == :unvisited and @first[member] < @last[member]))
-}
-
-// Whoever is taken off the path either has a shortlist pruned or never comes back, so this goes
-// down by at least one for each.
-spec fn Table.work_left(self, marks: [Mark]) -> Int {
-  @last.sum() + range_list(0, marks.size).count(member => @is_live(marks, member))
-}
-
-// No step of this phase costs more than it takes from here. Putting a member on the path costs less
-// than it takes, and taking them off puts that back, and is paid for by the work that's then done.
-spec fn Table.budget(self, walk: Walk) -> Int {
-  20 * @work_left(walk.marks) - 5 * walk.path.size - @second.sum()
-}
+spec fn outside_circles(marks: [Mark]) -> Int { marks.count(mark => mark != :in_circle) }
 
 // This is `was`, with these members moved down to their second choices.
 spec fn Table.has_moved(self, was: Table, moved: [Size]) -> Bool {
@@ -305,27 +282,7 @@ proof fn elimination_settles(was: Table, now: Table, rotation: [Size]) {
     }
   }
 
-  // This is a lemma of its own to keep the search short, since importers don't get proofs/found/.
-  pruning_keeps_valid(was, now)
-}
-
-// A refusal stands once shortlists are pruned, and only refusals lie between `first` and `second`.
-proof fn pruning_keeps_valid(was: Table, now: Table) {
-  require was.is_valid() and now.is_pruned_from(was) and now.second == was.second
-  require every member in 0..now.choices.size {
-    now.first[member] <= now.last[member]
-      and (now.first[member] == was.first[member]
-        or (now.first[member] == was.second[member] and now.is_refused(member, was.first[member])))
-  }
-
-  require every holder in 0..now.choices.size {
-    if now.holds_proposal(holder) {
-      held = now.choices[holder][now.last[holder]]
-      now.first[held.member] == held.rank_back and held.rank_back < now.choices[held.member].size
-    }
-  }
-
-  claim now.is_valid()
+  prove now.is_valid()
 }
 
 // Only those who held a member of the rotation have pruned anyone, so each link of the path stands.
@@ -361,29 +318,18 @@ proof fn circles_stay_closed(was: Table, now: Table, old_marks: [Mark], marks: [
   claim now.has_closed_circles(marks)
 }
 
-// If no member has become live and those in `gone` have stopped, the count falls by that many.
-proof fn fewer_are_live(was: Table, now: Table, old_marks: [Mark], marks: [Mark], gone: [Size]) {
-  require marks.size == old_marks.size and gone.all_distinct(member => member)
-  require every member in 0..marks.size {
-    if now.is_live(marks, member) { was.is_live(old_marks, member) }
+proof fn fewer_outside_circles(was: [Mark], now: [Mark]) {
+  require was.size == now.size
+  require every member, mark in was {
+    if mark == :in_circle { now[member] == :in_circle }
   }
 
-  require every member in gone {
-    was.is_live(old_marks, member) and not now.is_live(marks, member)
+  claim outside_circles(now) <= outside_circles(was)
+  claim if any member, mark in was { mark != :in_circle and now[member] == :in_circle } {
+    outside_circles(now) < outside_circles(was)
   }
 
-  claim now.work_left(marks) - now.last.sum() + gone.size
-    <= was.work_left(old_marks) - was.last.sum()
-
-  everyone = range_list(0, marks.size)
-  were_live = everyone.filter(member => was.is_live(old_marks, member))
-  are_live = everyone.filter(member => now.is_live(marks, member))
-  both = are_live + gone.map(member => Int(member))
-  prove are_live.all_distinct(member => member)
-  prove both.all_distinct(member => member)
-  prove every member in both { were_live.has(member) } by {
-    prove was.is_live(old_marks, member) and everyone[member] == member
+  if was.size > 0 {
+    fewer_outside_circles(was[..was.size - 1], now[..now.size - 1])
   }
-
-  pigeonhole(both, member => member, were_live)
 }

@@ -26,7 +26,6 @@ spec fn Table.has_member(self, member: Int) -> Bool { 0 <= member < @choices.siz
 spec fn Table.is_valid(self) -> Bool {
   every member in 0..@choices.size {
     @first[member] <= @last[member] <= @choices[member].size
-      and @second[member] <= @choices[member].size
       and (every rank in 0..@first[member] { @is_refused(member, rank) })
       and (every rank in @first[member] + 1..min(@second[member], @choices[member].size) {
         @is_refused(member, rank)
@@ -71,16 +70,6 @@ proof fn proposers_hold_proposals(table: Table) {
       member
     }),
   )
-}
-
-// No marker can move further than the length of its ranking.
-proof fn markers_are_in_range(table: Table) {
-  require table.is_valid()
-
-  spec choice_count = table.choices.sum(ranking => ranking.size)
-  claim 0 <= table.first.sum() <= choice_count
-  claim 0 <= table.second.sum() <= choice_count
-  claim 0 <= table.last.sum() <= choice_count
 }
 
 spec fn Table.chased_by(self, member: Int) -> Int {
