@@ -40,6 +40,8 @@ pub fn split(chases: [Int]) -> Split {
     if is_seen[start] or chases[start] == start { continue }
 
     cycle = trace_cycle(chases, start, edit is_seen)
+
+    // Any lower member would have been seen, so each circle starts with its lowest.
     prove every member in cycle { start <= member }
     spec was = partners
     pair_off(cycle, edit partners)
