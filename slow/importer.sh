@@ -12,8 +12,10 @@ stet new . tool empty > /dev/null
 stet add "$package" local/roommates > /dev/null
 
 cat > src/main.stet <<'STET'
+import local/roommates
 import local/roommates/named
 import local/roommates/named_rules
+import local/roommates/rules
 
 pub fn rooms(rankings: Map<Text, List<Text>>) -> named.Pairing<Text>? {
   claim if result is some(found) {
@@ -26,6 +28,12 @@ pub fn rooms(rankings: Map<Text, List<Text>>) -> named.Pairing<Text>? {
   outcome = named.pair_up(rankings) catch _ { return none }
   :stable(found) = outcome else return none
   found
+}
+
+pub fn desks(rankings: [List<Int>]) -> roommates.Outcome {
+  claim if fails invalid { rules.has_mistake(rankings, invalid) }
+
+  roommates.pair_up(rankings)
 }
 
 fn main() { Console.print("{rooms(Map()) is none}") }
