@@ -11,7 +11,28 @@ cd "$program"
 stet new . tool empty > /dev/null
 stet add "$package" local/roommates > /dev/null
 
+# Prints a `pair_up` that only calls module $1's, but makes all the same claims with just its public
+# imports. They're copied from the source, so a new claim is covered too. $2 lists the module's own
+# types that they name.
+restated() {
+  echo "import local/roommates/$1 { $2 }"
+  awk '
+    /^import / { is_copied = $2 !~ /^\.\/.*\//; sub(/\.\//, "local/roommates/") }
+    /^pub fn pair_up/ { is_copied = in_function = 1 }
+    /^$/ && !in_function { is_copied = 0 }
+    in_function && /^  [a-z]/ && $1 != "claim" { exit }
+    is_copied { print; if ($1 == "claim") claims++ }
+    END { exit claims == 0 }
+  ' "$package/$1.stet"
+  printf '  %s.pair_up(rankings)\n}\n' "$1"
+}
+
+restated roommates 'InvalidChoice, Outcome, Partners' > src/by_number.stet
+restated named Outcome > src/by_name.stet
+
 cat > src/main.stet <<'STET'
+import ./by_name
+import ./by_number
 import local/roommates
 import local/roommates/named
 import local/roommates/named_rules
@@ -36,7 +57,14 @@ pub fn desks(rankings: [List<Int>]) -> roommates.Outcome {
   roommates.pair_up(rankings)
 }
 
-fn main() { Console.print("{rooms(Map()) is none}") }
+// The package's own proofs have no key like this one.
+type Guest = student(Int) | visitor(Text)
+
+fn main() {
+  _ = rooms(Map())
+  _ = by_number.pair_up([]) catch _ {}
+  _ = by_name.pair_up(Map<Guest, List<Guest>>()) catch _ {}
+}
 STET
 
 stet prove --thorough
