@@ -7,7 +7,9 @@ import ./irving/circles
 import ./irving/group
 import ./irving/proofs/impossible
 import ./irving/table
-import ./rules { are_apart, are_in_order, are_to_blame, is_odd_circle, is_stable, is_well_formed }
+import ./rules {
+  are_apart, are_in_order, are_to_blame, has_mistake, is_odd_circle, is_stable, is_well_formed,
+}
 
 pub type InvalidChoice<Member: Owned> = group.InvalidChoice<Member>
 pub type Mistake = group.Mistake
@@ -32,7 +34,7 @@ pub data Impasse {
 pub fn pair_up(rankings: [List<Int>]) -> Outcome fails InvalidChoice<Int> {
   // Well-formed rankings always get an answer. Any others are refused for a mistake that they have.
   claim succeeds == is_well_formed(rankings)
-  claim if fails invalid { group.has_mistake(rankings, invalid) }
+  claim if fails invalid { has_mistake(rankings, invalid) }
   claim never panics
   claim terminates
 

@@ -2,6 +2,8 @@
 
 pub module
 
+import ./roommates { InvalidChoice }
+
 // Each member ranks only other members, and none of them twice.
 pub spec fn is_well_formed(rankings: [List<Int>]) -> Bool {
   every member, ranking in rankings {
@@ -11,6 +13,17 @@ pub spec fn is_well_formed(rankings: [List<Int>]) -> Bool {
         and every earlier in 0..at { ranking[earlier] != choice }
     }
   }
+}
+
+// The rankings really do have this mistake.
+pub spec fn has_mistake(rankings: [List<Int>], invalid: InvalidChoice<Int>) -> Bool {
+  0 <= invalid.member < rankings.size
+    and rankings[invalid.member].has(invalid.choice)
+    and match invalid.mistake {
+      :not_a_member => not 0 <= invalid.choice < rankings.size
+      :themself => invalid.choice == invalid.member
+      :repeated => rankings[invalid.member].count_of(invalid.choice) > 1
+    }
 }
 
 // Where `member` comes in a ranking, counting from 0. Anyone who isn't in it comes after them all.

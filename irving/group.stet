@@ -1,6 +1,6 @@
 // Checks a group's rankings, and indexes them so that the algorithm never has to search one.
 
-import ../rules { is_well_formed }
+import ../rules { has_mistake, is_well_formed }
 
 pub type Mistake = not_a_member | themself | repeated
 
@@ -110,17 +110,6 @@ fn mentions_of(rankings: [List<Int>]) -> List<List<Mention>> {
   }
 
   mentions
-}
-
-// The rankings really do have this mistake.
-pub spec fn has_mistake(rankings: [List<Int>], invalid: InvalidChoice<Int>) -> Bool {
-  0 <= invalid.member < rankings.size
-    and rankings[invalid.member].has(invalid.choice)
-    and match invalid.mistake {
-      :not_a_member => not 0 <= invalid.choice < rankings.size
-      :themself => invalid.choice == invalid.member
-      :repeated => rankings[invalid.member].count_of(invalid.choice) > 1
-    }
 }
 
 spec fn are_real(mentions: [List<Mention>], rankings: [List<Int>]) -> Bool {
