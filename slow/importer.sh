@@ -45,6 +45,7 @@ pub fn rooms(rankings: Map<Text, List<Text>>) -> named.Pairing<Text>? {
   }
 
   claim never panics
+  claim terminates
 
   outcome = named.pair_up(rankings) catch _ { return none }
   :stable(found) = outcome else return none
