@@ -171,6 +171,10 @@ fn Table.eliminate(edit self, rotation: [Size]) {
 }
 
 fn Walk.visit(edit self, member: Size) {
+  // Without a limit on the path's length, an importer can't prove that the search returns.
+  proved require member < @marks.size and @path.size < @marks.size
+  claim never panics
+
   @path.push(member)
   @marks[member] = :on_path
 }
