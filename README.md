@@ -68,9 +68,8 @@ These hold for every call of `roommates.pair_up` and of `named.pair_up`. They're
 
 ## What's only tested
 - The running time, by number and by name. test/large.stet runs seven groups of up to 1.2 million members, including both of the sizes above and some that are built to be slow. It fails if a call's best of five tries takes a second by number, or two by name. A machine that's slower at a fixed job gets longer in proportion. Time that grew with the square of a group's size, or of a ranking's length, would be far over those limits.
+- Memory use. tests/memory.tests counts the bytes that a call asks for, in five shapes of group with up to 735 members. It allows 200 for each member and 50 for each choice, or 450 and 60 with short Text names.
 - That members with names get the same pairing as they would with numbers.
 - The wording of a mistake's message.
-
-Memory use is neither proved nor tested.
 
 As a check on the claims themselves, tests/model.tests compares the package with a search of every pairing and every set of members to leave out, for all groups of four and random groups of up to ten.

@@ -1,0 +1,45 @@
+// Holds a call's memory to the number of members and choices. It counts every byte that the call
+// asks for, freed or not, so the peak can't be higher.
+
+import random
+import roommates
+import sim
+import ../named
+
+type Shape = complete | nobody | star | one_circle | small_circles
+
+// `size` has to be an odd multiple of 7, for the circles to come out as they're named.
+fn group_of(shape: Shape, size: Int) -> List<List<Int>> {
+  var rng = random.new(1)
+  everyone = List.filled_by(size, member => member)
+  everyone.map(member => match shape {
+    :complete => rng.sample(everyone.filter(other => other != member), size - 1)
+    :nobody => []
+    :star => if member == 0 { everyone[1..].reversed() } else { [0] }
+    :one_circle => neighbors(member, 0, size)
+    :small_circles => {
+      // A circle of three is reported, and one of four is split into pairs.
+      start = member - member % 7
+      if member < start + 3 { neighbors(member, start, 3) } else { neighbors(member, start + 3, 4) }
+    }
+  })
+}
+
+// The next member and the one before, in a circle of `size` members who are numbered from `start`.
+fn neighbors(member: Int, start: Int, size: Int) -> List<Int> {
+  [1, -1].map(step => start + (member - start + step).floor_mod(size))
+}
+
+test "memory grows in proportion to the members and choices" {
+  set_time_limit(120s)
+  (shape, size) = (each(Shape.all), each(63, 735))
+  rankings = group_of(shape, size)
+  choice_count = rankings.sum(ranking => ranking.size)
+  var by_name = Map<Text, List<Text>>()
+  for member, ranking in rankings { by_name["#{member}"] = ranking.map(other => "#{other}") }
+
+  numbered_bytes = sim.bytes_allocated(() => { _ = roommates.pair_up(rankings) })
+  named_bytes = sim.bytes_allocated(() => { _ = named.pair_up(by_name) })
+  expect 0 < numbered_bytes <= 200 * size + 50 * choice_count
+  expect 0 < named_bytes <= 450 * size + 60 * choice_count
+}
