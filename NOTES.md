@@ -4,6 +4,11 @@
 - SPEC.md doesn't say which member of a circle the fallback leaves out. Any one would keep the rest
   stable. For now it's the one who chases the circle's lowest-numbered member, so the same rankings
   always leave out the same people. A caller who wants a lottery has to shuffle the members first.
+- Should those who are left out be offered one another, or someone who's unpaired? For now they
+  aren't, as SPEC.md says. So an impasse among four who all rank one another gives one pair, and two
+  without a partner. Pairing those two would house everyone, but wouldn't be stable.
+- SPEC.md doesn't say which of several stable pairings to return. For now the members' order settles
+  it, with no thought of fairness. Finding the best total rank is NP-hard, so it would cost rule 9.
 
 ## Rules that must always hold
 1. I'm only paired with someone whom I ranked, and who ranked me.
@@ -21,3 +26,5 @@
 - Having any acceptable partner is better than having none.
 - Ranking someone who doesn't rank you back isn't a mistake. The two of you are just never paired.
 - It's a mistake to rank yourself, a stranger, or the same member twice.
+- Only one mistake is reported. It's the first, except that by name a stranger comes before any other.
+- Names are compared exactly, so "bo" and "Bo " are strangers in a group that has "Bo".

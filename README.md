@@ -42,8 +42,9 @@ expect roommates.pair_up([[1, 2], [2, 0], [0, 1]])
 
 ## What to expect
 - A ranking can be short or empty, and the group can be of any size. Two members are only paired if each ranks the other, so even a stable pairing may leave some alone.
-- A ranking that has a stranger, its own member or a repeat makes the call fail with an `InvalidChoice`, which says whose ranking it is and what's wrong.
+- A ranking that has a stranger, its own member or a repeat makes the call fail with a `roommates.InvalidChoice`, which says whose ranking it is and what's wrong.
 - A circle starts with whichever of its members comes first in the rankings. Each member prefers the next to the one before, and the last is the one who's left out.
+- Someone who's left out gets no partner, even if they and another member who has none would accept each other.
 - The same rankings, in the same order, always get the same answer. If several pairings are stable, it's one of them, and not necessarily the fairest.
 - Time and memory grow in proportion to the number of members and choices. 3,000 numbered members who all rank one another take under a second, as do 500,000 who rank about eight each. With short Text names, each takes under two.
 
@@ -62,7 +63,7 @@ These hold for every call of `roommates.pair_up` and of `named.pair_up`. They're
 
 ### Where the proofs stop
 - By name, they cover keys that are a Text, an Int, or the sample record in proved.stet. To have them for another type, put a claim on your own function that calls the package, as slow/importer.sh does.
-- A function of yours that calls the package can't yet prove its own `claim terminates`, though the package's is proved.
+- A function of yours that calls the package can prove any of these claims, including `never panics` and `terminates`. But a program that says `must not panic` or `must terminate` can't be released with a call of the package, since Stet doesn't meet those lines from the package's claims.
 - They say that a call ends, but not how soon.
 - They don't say which of several stable pairings is returned, or which of several mistakes is reported.
 
