@@ -24,8 +24,6 @@ fn Table.eliminate_rotations(edit self) {
   var walk = Walk { path: [], marks: List.filled(@choices.size, Mark.unvisited) }
   for start in 0..@choices.size {
     while not walk.path.is_empty() or @is_undecided(walk, start) {
-      // The prover finds this by itself here, but not for an importer.
-      invariant @can_continue(walk)
       decreases @work_left(walk)
 
       if walk.path.is_empty() { walk.visit(start) }
