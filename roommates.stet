@@ -1,5 +1,6 @@
 // Pairs the members of one group by their rankings of one another, using Irving's algorithm. If no
-// pairing is stable, it returns the odd circles that are to blame, and a fallback.
+// pairing is stable, it returns the odd circles that are to blame, and a fallback. It can also
+// check a list of pairs that was made by hand.
 
 pub module
 
@@ -7,12 +8,44 @@ import ./irving/circles
 import ./irving/group
 import ./irving/proofs/impossible
 import ./irving/table
+import ./rooms/edits
+import ./rooms/switches
 import ./rules {
   are_apart, are_in_order, are_to_blame, has_mistake, is_odd_circle, is_stable, is_well_formed,
 }
 
-pub type InvalidChoice<Member: Owned> = group.InvalidChoice<Member>
-pub type Mistake = group.Mistake
+pub type Mistake = not_a_member | themself | repeated
+
+// A choice that can't be in a ranking. `member` is whose ranking it's in.
+pub data InvalidChoice<Member: Owned> { member: Member, choice: Member, mistake: Mistake }
+
+InvalidChoice<Member: Owned + Shown> is Shown {
+  fn text(self) -> Text {
+    match @mistake {
+      :not_a_member => "{@member} ranks {@choice}, who isn't in the group"
+      :themself => "{@member} ranks themself"
+      :repeated => "{@member} ranks {@choice} more than once"
+    }
+  }
+}
+
+pub type PairMistake = not_a_member | themself | in_two_pairs | not_accepted
+
+// A pair that can't be in a list. It's just as it was given, and `at` is its position there.
+pub data InvalidPair<Member: Owned> { at: Int, pair: (Member, Member), mistake: PairMistake }
+
+InvalidPair<Member: Owned + Shown> is Shown {
+  fn text(self) -> Text {
+    reason = match @mistake {
+      :not_a_member => "one of them isn't in the group"
+      :themself => "they're the same member"
+      :in_two_pairs => "one of them is already in a pair"
+      :not_accepted => "they don't both accept each other"
+    }
+
+    "{@pair.0} can't be paired with {@pair.1}, since {reason}"
+  }
+}
 
 // Has each member's partner at that member's number, or none if they have no partner.
 pub type Partners = List<Int?>
@@ -27,6 +60,14 @@ pub data Impasse {
   left_out: List<Int>,
   // A pairing that's stable among everyone who isn't left out.
   fallback: Partners,
+}
+
+// A list of pairs that has passed the check.
+pub data CheckedList {
+  partners: Partners,
+  // The twos who would both rather have each other. Each has its lower number first, and they're
+  // sorted.
+  switches: List<(Int, Int)>,
 }
 
 // Members are numbered from 0, and `rankings[member]` lists the partners that they'd accept, best
@@ -96,4 +137,13 @@ pub fn pair_up(rankings: [List<Int>]) -> Outcome fails InvalidChoice<Int> {
   }
 
   :impossible(Impasse { circles: split.circles, left_out, fallback: split.partners })
+}
+
+// Checks a list of pairs that was made or edited by hand, and says who would then ask to move. The
+// pairs may come in any order, either way round, and may leave anyone alone.
+pub fn check_pairs(rankings: [List<Int>], pairs: [(Int, Int)]) -> CheckedList
+    fails InvalidChoice<Int> | InvalidPair<Int> {
+  group.check(rankings)
+  partners = edits.partners_in(rankings, pairs)
+  CheckedList { partners, switches: switches.among(group.choices_of(rankings), partners) }
 }

@@ -1,21 +1,7 @@
 // Checks a group's rankings, and indexes them so that the algorithm never has to search one.
 
+import ../roommates { InvalidChoice }
 import ../rules { has_mistake, is_well_formed }
-
-pub type Mistake = not_a_member | themself | repeated
-
-// A choice that can't be in a ranking. `member` is whose ranking it's in.
-pub data InvalidChoice<Member: Owned> { member: Member, choice: Member, mistake: Mistake }
-
-InvalidChoice<Member: Owned + Shown> is Shown {
-  fn text(self) -> Text {
-    match @mistake {
-      :not_a_member => "{@member} ranks {@choice}, who isn't in the group"
-      :themself => "{@member} ranks themself"
-      :repeated => "{@member} ranks {@choice} more than once"
-    }
-  }
-}
 
 // A rank is a position in a ranking, so 0 is the best. This one is worse than any real one.
 pub const unranked: Size = 1 << 56

@@ -4,7 +4,7 @@
 import random
 import roommates { Impasse, Partners }
 
-fn would_switch(ranking: [Int], partner: Int?, other: Int) -> Bool {
+pub fn would_switch(ranking: [Int], partner: Int?, other: Int) -> Bool {
   rank = ranking.find(other) else return false
   current = partner else return true
   ranking[rank + 1..].has(current)
@@ -129,7 +129,7 @@ fn all_rankings(members: [Int]) -> List<List<Int>> {
 }
 
 // Each member ranks each other one with this chance, in a random order.
-fn random_group(edit rng: random.Rng, size: Int, chance: F64) -> List<List<Int>> {
+pub fn random_group(edit rng: random.Rng, size: Int, chance: F64) -> List<List<Int>> {
   List.filled_by(size, member => {
     var ranking = List<Int>()
     for other in 0..size {
