@@ -1,6 +1,6 @@
 // Pairs the members of one group by their rankings of one another, using Irving's algorithm. If no
 // pairing is stable, it returns the odd circles that are to blame, and a fallback. It can also
-// check a list of pairs that was made by hand.
+// finish that fallback as a room list, and check a list that was edited by hand.
 
 pub module
 
@@ -9,6 +9,7 @@ import ./irving/group
 import ./irving/proofs/impossible
 import ./irving/table
 import ./rooms/edits
+import ./rooms/offers
 import ./rooms/switches
 import ./rules {
   are_apart, are_in_order, are_to_blame, has_mistake, is_odd_circle, is_stable, is_well_formed,
@@ -62,13 +63,20 @@ pub data Impasse {
   fallback: Partners,
 }
 
-// A list of pairs that has passed the check.
-pub data CheckedList {
+// A final pairing of the whole group. It's only stable if it has no circles.
+pub data RoomList {
   partners: Partners,
+  // The same circles that `pair_up` reports, if any.
+  circles: List<List<Int>>,
+  // One member of each circle, in the same order, who's either alone or paired outside it.
+  stepped_out: List<Int>,
   // The twos who would both rather have each other. Each has its lower number first, and they're
   // sorted.
   switches: List<(Int, Int)>,
 }
+
+// A list of pairs that has passed the check. Its switches are listed as a room list's are.
+pub data CheckedList { partners: Partners, switches: List<(Int, Int)> }
 
 // Members are numbered from 0, and `rankings[member]` lists the partners that they'd accept, best
 // first. It takes time and memory in proportion to the number of members and choices.
@@ -137,6 +145,24 @@ pub fn pair_up(rankings: [List<Int>]) -> Outcome fails InvalidChoice<Int> {
   }
 
   :impossible(Impasse { circles: split.circles, left_out, fallback: split.partners })
+}
+
+// Returns `pair_up`'s pairing if that's stable. Otherwise the fallback's pairs outside the circles
+// stay, and one member steps out of each circle, to take the cheapest offer that's left for it.
+pub fn room_list(rankings: [List<Int>]) -> RoomList fails InvalidChoice<Int> {
+  match pair_up(rankings) {
+    :stable(partners) => RoomList { partners, circles: [], stepped_out: [], switches: [] }
+    :impossible(impasse) => {
+      choices = group.choices_of(rankings)
+      housing = offers.house(choices, impasse)
+      RoomList {
+        switches: switches.among(choices, housing.partners),
+        partners: housing.partners,
+        circles: impasse.circles,
+        stepped_out: housing.stepped_out,
+      }
+    }
+  }
 }
 
 // Checks a list of pairs that was made or edited by hand, and says who would then ask to move. The

@@ -81,7 +81,7 @@ fn trace_cycle(chases: [Int], start: Int, edit is_seen: [Bool]) -> List<Int> {
   cycle
 }
 
-fn pair_off(cycle: [Int], edit partners: [Int?]) {
+pub fn pair_off(cycle: [Int], edit partners: [Int?]) {
   proved require cycle.all_distinct(member => member)
   proved require every member in cycle { 0 <= member < partners.size }
   claim has_paired(cycle[..cycle.size / 2 * 2], old partners, partners)

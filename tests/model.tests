@@ -117,7 +117,7 @@ fn checked_answer(rankings: [List<Int>]) -> Int {
 }
 
 // Lists every ranking of some or all of these members.
-fn all_rankings(members: [Int]) -> List<List<Int>> {
+pub fn all_rankings(members: [Int]) -> List<List<Int>> {
   var rankings: List<List<Int>> = [[]]
   for best in members {
     for rest in all_rankings(members.filter(other => other != best)) {

@@ -1,8 +1,8 @@
 // Compares the office's calls with slow, plain versions that share no code with them.
 
 import random
-import roommates { CheckedList, InvalidPair, PairMistake, Partners }
-import ./model { random_group, would_switch }
+import roommates { CheckedList, InvalidPair, PairMistake, Partners, RoomList }
+import ./model { all_rankings, random_group, would_switch }
 
 // Lists every two members, in order.
 fn twos(size: Int) -> List<(Int, Int)> {
@@ -82,4 +82,127 @@ test "the check finds every switch, however the pairs are ordered" (seed: Int, s
   }
 
   expect_right_check(rankings, pairs)
+}
+
+fn place_in(ranking: [Int], member: Int) -> Int {
+  1 + (ranking.find(member) else panic("they aren't ranked"))
+}
+
+fn plain_room_list(rankings: [List<Int>]) -> RoomList {
+  (circles, fallback) = match roommates.pair_up(rankings) {
+    :stable(partners) => (List<List<Int>>(), partners)
+    :impossible(impasse) => (impasse.circles, impasse.fallback)
+  }
+
+  everyone = List.filled_by(rankings.size, member => member)
+  circle_of = everyone.map(member => circles.first_where(circle => circle.has(member)) else [])
+  var pairs = twos(rankings.size).filter(((one, other)) => {
+    fallback[one] == other and circle_of[one].is_empty() and circle_of[other].is_empty()
+  })
+
+  var offers = twos(rankings.size).filter(((one, other)) => {
+    accept_each_other(rankings, one, other)
+      and [one, other].all(member => not circle_of[member].is_empty() or fallback[member] is none)
+      and not circle_of[one].has(other)
+  })
+
+  offers.sort_by(((one, other)) => {
+    (place_in(rankings[one], other) + place_in(rankings[other], one), one, other)
+  })
+
+  var takers = List<Int>()
+  for (one, other) in offers {
+    concerned = circle_of[one] + circle_of[other] + [one, other]
+    if concerned.any(member => takers.has(member)) { continue }
+    takers.append([one, other])
+    pairs.push((one, other))
+  }
+
+  var stepped_out = List<Int>()
+  for circle in circles {
+    // The circle turns until whoever steps out is last.
+    var turned = copy circle
+    if circle.any(member => takers.has(member)) {
+      while not takers.has(turned[turned.size - 1]) { turned.push(turned.remove(0)) }
+    }
+
+    stepped_out.push(turned.remove(turned.size - 1))
+    for two in turned.chunks(2) { pairs.push((two[0], two[1])) }
+  }
+
+  partners = partners_in(rankings.size, pairs)
+  RoomList { partners, circles, stepped_out, switches: plain_switches(rankings, partners) }
+}
+
+// Returns the room list, once it has matched the plain one and kept the rules that must hold.
+fn checked_room_list(rankings: [List<Int>]) -> RoomList {
+  list = roommates.room_list(rankings)
+  expect list == plain_room_list(rankings)
+  expect list.switches.all(
+    ((one, other)) => list.stepped_out.has(one) or list.stepped_out.has(other)
+  )
+  expect list.switches.is_empty() == list.circles.is_empty()
+  for (one, other) in twos(rankings.size) {
+    if list.partners[one] is none and list.partners[other] is none {
+      expect not accept_each_other(rankings, one, other)
+    }
+  }
+
+  pairs = twos(rankings.size).filter(((one, other)) => list.partners[one] == other)
+  expect roommates.check_pairs(rankings, pairs)
+    == CheckedList { partners: list.partners, switches: list.switches }
+  list
+}
+
+// Rings of three, five or seven, and loners, with their numbers shuffled. Others are then ranked
+// too, not always in return and mostly at the end, so there are many circles, offers and ties.
+fn rings_with_offers(edit rng: random.Rng, size: Int) -> List<List<Int>> {
+  var rankings = List.filled(size, List<Int>()), waiting = List.filled_by(size, member => member)
+  rng.shuffle(edit waiting)
+  while not waiting.is_empty() {
+    ring = waiting.split_off(max(waiting.size - 1 - 2 * rng.below(4), 0))
+    if ring.size < 3 { continue }
+    for at, member in ring {
+      rankings[member] = [ring[(at + 1) % ring.size], ring[(at + ring.size - 1) % ring.size]]
+    }
+  }
+
+  for _ in 0..rng.below(2 * size) {
+    (one, other) = (rng.below(size), rng.below(size))
+    for (member, choice) in [(one, other), (other, one)] {
+      if member == choice or rankings[member].has(choice) or rng.chance(0.1) { continue }
+      edit ranking = rankings[member]
+      ranking.insert(if rng.chance(0.1) { 0 } else { ranking.size }, choice)
+    }
+  }
+
+  rankings
+}
+
+test "every group of four gets the plain room list" {
+  set_time_limit(120s)
+  for a in all_rankings([1, 2, 3]) {
+    for b in all_rankings([0, 2, 3]) {
+      for c in all_rankings([0, 1, 3]) {
+        for d in all_rankings([0, 1, 2]) { _ = checked_room_list([a, b, c, d]) }
+      }
+    }
+  }
+}
+
+test "a random group gets the plain room list" (seed: Int, size: u8) {
+  var rng = random.new(seed)
+  _ = checked_room_list(random_group(edit rng, size / 4, each(0.3, 1.0)))
+}
+
+test "groups with many circles get the plain room list, whether or not each takes an offer" {
+  set_time_limit(120s)
+  var rng = random.new(4), housed_count = 0, alone_count = 0
+  for round in 0..600 {
+    list = checked_room_list(rings_with_offers(edit rng, 6 + round % 60))
+    housed_count += list.stepped_out.count(member => list.partners[member] is not none)
+    alone_count += list.stepped_out.count(member => list.partners[member] is none)
+  }
+
+  expect housed_count > 300 and alone_count > 300
 }
