@@ -8,7 +8,7 @@ import ./named_rules {
   are_in_order, are_to_blame, has_mistake, is_in_order, is_odd_circle, is_pairing, is_stable,
   is_well_formed, lists_everyone_once, partner_in, times_listed,
 }
-import ./roommates { InvalidChoice, Partners }
+import ./roommates { InvalidChoice, InvalidPair, Partners }
 import ./rules { are_apart, one_before, rank_in, sure_of, would_switch }
 
 // Its members are in the order of the rankings' keys.
@@ -24,6 +24,26 @@ pub data Impasse<Name: Owned> {
   left_out: List<Name>,
   // A stable pairing of everyone else. Those who are left out aren't in its `unpaired`.
   fallback: Pairing<Name>,
+}
+
+// A final pairing of the whole group. It's only stable if it has no circles. Its pairs, switches
+// and those who are alone are in the order of the rankings' keys.
+pub data RoomList<Name: Owned> {
+  pairs: List<(Name, Name)>,
+  alone: List<Name>,
+  // The same circles that `pair_up` reports, if any.
+  circles: List<List<Name>>,
+  // One member of each circle, in the same order, who's either alone or paired outside it.
+  stepped_out: List<Name>,
+  // The twos who would both rather have each other.
+  switches: List<(Name, Name)>,
+}
+
+// A list of pairs that has passed the check. It's in the same order as a room list.
+pub data CheckedList<Name: Owned> {
+  pairs: List<(Name, Name)>,
+  alone: List<Name>,
+  switches: List<(Name, Name)>,
 }
 
 // Each key is a member, and its value lists the partners that they'd accept, best first.
@@ -95,11 +115,7 @@ pub fn pair_up<Name: Key + Copy + Owned>(rankings: Map<Name, List<Name>>) -> Out
       by_number[invalid.member],
       invalid.choice,
     )
-    fail InvalidChoice {
-      member: names[invalid.member],
-      choice: names[invalid.choice],
-      mistake: invalid.mistake,
-    }
+    fail named_choice(names, invalid)
   }
 
   match outcome {
@@ -141,6 +157,52 @@ pub fn pair_up<Name: Key + Copy + Owned>(rankings: Map<Name, List<Name>>) -> Out
   }
 }
 
+// Returns `pair_up`'s pairing if that's stable. Otherwise the fallback's pairs outside the circles
+// stay, and one member steps out of each circle, to take the cheapest offer that's left for it.
+pub fn room_list<Name: Key + Copy + Owned>(rankings: Map<Name, List<Name>>) -> RoomList<Name>
+    fails InvalidChoice<Name> {
+  names = rankings.keys()
+  by_number = numbered(names, rankings)
+  list = roommates.room_list(by_number) catch invalid { fail named_choice(names, invalid) }
+  found = pairing(names, list.partners, [])
+  RoomList {
+    pairs: found.pairs,
+    alone: found.unpaired,
+    circles: list.circles.map(circle => names_of(names, circle)),
+    stepped_out: names_of(names, list.stepped_out),
+    switches: named_twos(names, list.switches),
+  }
+}
+
+// Checks a list of pairs that was made or edited by hand, and says who would then ask to move. The
+// pairs may come in any order, either way round, and may leave anyone alone.
+pub fn check_pairs<Name: Key + Copy + Owned>(
+  rankings: Map<Name, List<Name>>,
+  pairs: [(Name, Name)],
+) -> CheckedList<Name> fails InvalidChoice<Name> | InvalidPair<Name> {
+  names = rankings.keys()
+  by_number = numbered(names, rankings)
+
+  // A stranger gets a number that no member has, to be refused after any mistake in the rankings.
+  numbered_pairs =
+    pairs.map(pair => (rankings.position(pair.0) else -1, rankings.position(pair.1) else -1))
+  checked = roommates.check_pairs(by_number, numbered_pairs) catch refusal {
+    match refusal {
+      InvalidChoice(invalid) => fail named_choice(names, invalid)
+      InvalidPair(invalid) => {
+        fail InvalidPair { at: invalid.at, pair: pairs[invalid.at], mistake: invalid.mistake }
+      }
+    }
+  }
+
+  found = pairing(names, checked.partners, [])
+  CheckedList {
+    pairs: found.pairs,
+    alone: found.unpaired,
+    switches: named_twos(names, checked.switches),
+  }
+}
+
 // Replaces each name with its position in `names`.
 fn numbered<Name: Key + Copy + Owned>(
   names: [Name],
@@ -169,6 +231,21 @@ fn numbered<Name: Key + Copy + Owned>(
 
 fn names_of<Name: Copy + Owned>(names: [Name], members: [Int]) -> List<Name> {
   members.map(member => names[member])
+}
+
+fn named_twos<Name: Copy + Owned>(names: [Name], twos: [(Int, Int)]) -> List<(Name, Name)> {
+  twos.map(two => (names[two.0], names[two.1]))
+}
+
+fn named_choice<Name: Copy + Owned>(
+  names: [Name],
+  invalid: InvalidChoice<Int>,
+) -> InvalidChoice<Name> {
+  InvalidChoice {
+    member: names[invalid.member],
+    choice: names[invalid.choice],
+    mistake: invalid.mistake,
+  }
 }
 
 fn pairing<Name: Key + Copy + Owned>(

@@ -116,3 +116,125 @@ test "members with ids get the same answer as members with numbers" {
     }
   }
 }
+
+fn four() -> Map<Text, List<Text>> {
+  group(["Ann Bo Cy Di", "Bo Cy Ann Di", "Cy Ann Bo Di", "Di Ann Bo"])
+}
+
+test "a stable pairing is the room list" {
+  expect room_list(group(["Ann Bo Cy", "Bo Ann Cy", "Cy Ann Bo"])) == RoomList {
+    pairs: [("Ann", "Bo")],
+    alone: ["Cy"],
+    circles: [],
+    stepped_out: [],
+    switches: [],
+  }
+
+  expect room_list(group([]))
+    == RoomList { pairs: [], alone: [], circles: [], stepped_out: [], switches: [] }
+}
+
+test "whoever has the cheapest offer steps out, though `pair_up` leaves out the last" {
+  expect room_list(four()) == RoomList {
+    pairs: [("Ann", "Di"), ("Bo", "Cy")],
+    alone: [],
+    circles: [["Ann", "Bo", "Cy"]],
+    stepped_out: ["Ann"],
+    switches: [("Ann", "Cy")],
+  }
+
+  expect pair_up(four()) == :impossible(Impasse {
+    circles: [["Ann", "Bo", "Cy"]],
+    left_out: ["Cy"],
+    fallback: Pairing { pairs: [("Ann", "Bo")], unpaired: ["Di"] },
+  })
+}
+
+test "an offer's cost counts choices who don't rank the member back" {
+  rankings = group(["Ann Bo Cy Ed Flo Di", "Bo Cy Ann Di", "Cy Ann Bo", "Di Ann Bo", "Ed", "Flo"])
+  expect room_list(rankings) == RoomList {
+    pairs: [("Ann", "Cy"), ("Bo", "Di")],
+    alone: ["Ed", "Flo"],
+    circles: [["Ann", "Bo", "Cy"]],
+    stepped_out: ["Bo"],
+    switches: [("Ann", "Bo")],
+  }
+}
+
+test "a circle pairs off from just after the member who steps out" {
+  rankings = group(["Ann Bo Ed", "Bo Cy Ann", "Cy Di Bo Flo", "Di Ed Cy", "Ed Ann Di", "Flo Cy"])
+  expect room_list(rankings) == RoomList {
+    pairs: [("Ann", "Bo"), ("Cy", "Flo"), ("Di", "Ed")],
+    alone: [],
+    circles: [["Ann", "Bo", "Cy", "Di", "Ed"]],
+    stepped_out: ["Cy"],
+    switches: [("Bo", "Cy")],
+  }
+}
+
+test "an offer can join two circles, and a tie goes to the earlier member" {
+  rankings = group([
+    "Ann Bo Cy Flo", "Bo Cy Ann Di", "Cy Ann Bo", "Di Ed Flo Bo", "Ed Flo Di", "Flo Di Ed Ann",
+  ])
+  expect room_list(rankings) == RoomList {
+    pairs: [("Ann", "Flo"), ("Bo", "Cy"), ("Di", "Ed")],
+    alone: [],
+    circles: [["Ann", "Bo", "Cy"], ["Di", "Ed", "Flo"]],
+    stepped_out: ["Ann", "Flo"],
+    switches: [("Ann", "Cy"), ("Ed", "Flo")],
+  }
+}
+
+test "a circle takes one offer at most, and with none its last member stays alone" {
+  rankings = group([
+    "Ann Bo Cy Di Gus", "Bo Cy Ann Gus", "Cy Ann Bo", "Di Ed Flo Ann", "Ed Flo Di", "Flo Di Ed",
+    "Gus Ann Bo",
+  ])
+  expect room_list(rankings) == RoomList {
+    pairs: [("Ann", "Gus"), ("Bo", "Cy"), ("Di", "Ed")],
+    alone: ["Flo"],
+    circles: [["Ann", "Bo", "Cy"], ["Di", "Ed", "Flo"]],
+    stepped_out: ["Ann", "Flo"],
+    switches: [("Ann", "Cy"), ("Ed", "Flo")],
+  }
+}
+
+test "the check puts the pairs in order, and lists the switches" {
+  expect check_pairs(four(), [("Di", "Bo"), ("Cy", "Ann")])
+    == CheckedList { pairs: [("Ann", "Cy"), ("Bo", "Di")], alone: [], switches: [("Ann", "Bo")] }
+  expect check_pairs(four(), [("Di", "Bo")]) == CheckedList {
+    pairs: [("Bo", "Di")],
+    alone: ["Ann", "Cy"],
+    switches: [("Ann", "Bo"), ("Ann", "Cy"), ("Ann", "Di"), ("Bo", "Cy")],
+  }
+}
+
+// In each of these, it's the last pair that's at fault.
+const bad_lists: List<(List<(Text, Text)>, roommates.PairMistake)> = [
+  ([("Ann", "Zed")], :not_a_member),
+  ([("Ann", "Bo"), ("Yan", "Zed")], :not_a_member),
+  ([("Bo", "Bo")], :themself),
+  ([("Ann", "Bo"), ("Bo", "Ann")], :in_two_pairs),
+  ([("Cy", "Di")], :not_accepted),
+]
+
+test "the check says which pair is at fault, and why" {
+  (pairs, mistake) = bad_lists[each(0..bad_lists.size)]
+  at = pairs.size - 1
+  pair = pairs[at]
+  expect check_pairs(four(), pairs) fails InvalidPair { at, pair, mistake }
+}
+
+test "a mistake in the rankings comes before one in the pairs, and stops a room list too" {
+  (pairs, _) = bad_lists[each(0..bad_lists.size)]
+  mistakes: [(Text, roommates.Mistake); 3] = [
+    ("Ann", :themself),
+    ("Bo", :repeated),
+    ("Zed", :not_a_member),
+  ]
+  (choice, mistake) = mistakes[each(0..3)]
+  var rankings = four()
+  rankings["Ann"].push(choice)
+  expect check_pairs(rankings, pairs) fails InvalidChoice { member: "Ann", choice, mistake }
+  expect room_list(rankings) fails InvalidChoice { member: "Ann", choice, mistake }
+}

@@ -2,6 +2,7 @@
 
 import random
 import roommates { CheckedList, InvalidPair, PairMistake, Partners, RoomList }
+import ../named
 import ./model { all_rankings, random_group, would_switch }
 
 // Lists every two members, in order.
@@ -205,4 +206,30 @@ test "groups with many circles get the plain room list, whether or not each take
   }
 
   expect housed_count > 300 and alone_count > 300
+}
+
+// The ids go down as the numbers go up, so that sorting by them would show.
+fn id_of(member: Int) -> Int { 1000 - 7 * member }
+
+fn ids_of(two: (Int, Int)) -> (Int, Int) { (id_of(two.0), id_of(two.1)) }
+
+test "members with ids get the same lists as members with numbers" (seed: Int, size: u8) {
+  var rng = random.new(seed)
+  rankings = rings_with_offers(edit rng, 1 + size / 4)
+  everyone = List.filled_by(rankings.size, member => member)
+  by_id = Map.of(everyone, member => (id_of(member), rankings[member].map(id_of)))
+  list = roommates.room_list(rankings)
+  pairs = twos(rankings.size).filter(((one, other)) => list.partners[one] == other).map(ids_of)
+  alone = everyone.filter(member => list.partners[member] is none).map(id_of)
+  switches = list.switches.map(ids_of)
+  expect named.room_list(by_id) == named.RoomList {
+    pairs,
+    alone,
+    circles: list.circles.map(circle => circle.map(id_of)),
+    stepped_out: list.stepped_out.map(id_of),
+    switches,
+  }
+
+  expect named.check_pairs(by_id, pairs.reversed().map(((one, other)) => (other, one)))
+    == named.CheckedList { pairs, alone, switches }
 }
