@@ -2,7 +2,7 @@
 // and holds each call to the time that README.md promises.
 
 import random
-import roommates { Outcome, Partners }
+import roommates { CheckedList, Outcome, Partners }
 import ../named
 
 const limit_by_number = 1s
@@ -14,6 +14,15 @@ const usual_yardstick = 200ms
 fn main() {
   _ = solved("3,000 members who rank everyone", complete(3_000))
   _ = solved("500,000 members who rank about 8", sparse(500_000, 2_000_000))
+
+  // Both of those are stable, so their room lists take no more work. These have impasses.
+  _ = solved("those 500,000, and one circle", beside_a_circle(sparse(500_000, 2_000_000)))
+  _ = solved("3,000 members in circles, with 4.5 million offers", after_circles(complete(3_000)))
+  _ = solved(
+    "500,001 members in circles, who rank about 8",
+    after_circles(sparse(500_001, 1_500_000)),
+  )
+
   _ = solved("2,000 members who all agree", unanimous(2_000))
   _ = solved("a long path that leads to many rotations", long_path(200_000))
 
@@ -41,10 +50,15 @@ fn yardstick() -> Duration {
 // A slower or busier machine gets longer, in proportion, and a call gets five tries.
 fn timed<Answer: Owned>(title: Str, limit: Duration, call: fn() -> Answer) -> Answer {
   for _ in 0..5 {
-    allowed = max(limit, limit * yardstick().ms() / usual_yardstick.ms())
     started = Clock.monotonic()
     answer = call()
     elapsed = Clock.monotonic() - started
+    allowed = if elapsed < limit {
+      limit
+    } else {
+      max(limit, limit * yardstick().ms() / usual_yardstick.ms())
+    }
+
     Console.print("{title}: {elapsed.ms()} ms, out of {allowed.ms()}")
     if elapsed < allowed { return answer }
   }
@@ -68,10 +82,109 @@ fn solved(title: Str, rankings: [List<Int>]) -> Outcome {
   })
 
   if named_outcome != outcome_by_name(outcome) { panic("the answer by name is different") }
+  run_office_calls(rankings, by_name)
   outcome
 }
 
+// Makes a room list, and checks its pairs. Then it checks no pairs, which has the most switches.
+fn run_office_calls(rankings: [List<Int>], by_name: Map<Text, List<Text>>) {
+  list = timed("  room list", 2 * limit_by_number, () => {
+    roommates.room_list(rankings) catch invalid { panic("{invalid}") }
+  })
+
+  stepped_out = Set.of(list.stepped_out)
+  for (one, other) in list.switches {
+    if not stepped_out.has(one) and not stepped_out.has(other) {
+      panic("{one} and {other} would switch, though neither stepped out")
+    }
+
+    if list.partners[one] is none and list.partners[other] is none {
+      panic("{one} and {other} are both alone")
+    }
+  }
+
+  named_list = timed("    by name", 2 * limit_by_name, () => {
+    named.room_list(by_name) catch invalid { panic("{invalid}") }
+  })
+
+  checked = checked_both_ways("  its check", rankings, by_name, list.partners)
+  expected = named.RoomList {
+    pairs: checked.pairs,
+    alone: checked.alone,
+    circles: list.circles.map(circle => circle.map(name_of)),
+    stepped_out: list.stepped_out.map(name_of),
+    switches: checked.switches,
+  }
+
+  if named_list != expected or named_list.switches != list.switches.map(names_of) {
+    panic("the room list by name is different")
+  }
+
+  _ = checked_both_ways(
+    "  a check of no pairs",
+    rankings,
+    by_name,
+    List.filled(rankings.size, none),
+  )
+}
+
+fn checked_both_ways(
+  title: Str,
+  rankings: [List<Int>],
+  by_name: Map<Text, List<Text>>,
+  partners: Partners,
+) -> named.CheckedList<Text> {
+  var pairs = List<(Int, Int)>(), rng = random.new(4)
+  for member, entry in partners {
+    if entry is some(partner) and partner < member { pairs.push((member, partner)) }
+  }
+
+  rng.shuffle(edit pairs)
+  checked = timed(title, 2 * limit_by_number, () => {
+    roommates.check_pairs(rankings, pairs) catch invalid { panic("{invalid}") }
+  })
+
+  if checked != (CheckedList { partners, switches: switches_in(rankings, partners) }) {
+    panic("the check is wrong")
+  }
+
+  named_pairs = pairs.map(names_of)
+  named_checked = timed("    by name", 2 * limit_by_name, () => {
+    named.check_pairs(by_name, named_pairs) catch invalid { panic("{invalid}") }
+  })
+
+  pairing = pairing_by_name(partners, Set())
+  expected = named.CheckedList {
+    pairs: pairing.pairs,
+    alone: pairing.unpaired,
+    switches: checked.switches.map(names_of),
+  }
+
+  if named_checked != expected { panic("the check by name is different") }
+  named_checked
+}
+
+// Sorts everyone's wishes, so that two members who wish for each other have theirs side by side.
+fn switches_in(rankings: [List<Int>], partners: Partners) -> List<(Int, Int)> {
+  var wishes = List<(Int, Int)>(), switches = List<(Int, Int)>()
+  for member, ranking in rankings {
+    for other in ranking {
+      if partners[member] == other { break }
+      wishes.push((min(member, other), max(member, other)))
+    }
+  }
+
+  wishes.sort_by_int(wish => wish.0 * rankings.size + wish.1)
+  for at in 1..wishes.size {
+    if wishes[at - 1] == wishes[at] { switches.push(wishes[at]) }
+  }
+
+  switches
+}
+
 fn name_of(member: Int) -> Text { "#{member}" }
+
+fn names_of(two: (Int, Int)) -> (Text, Text) { (name_of(two.0), name_of(two.1)) }
 
 fn with_names(rankings: [List<Int>]) -> Map<Text, List<Text>> {
   var by_name = Map<Text, List<Text>>()
@@ -157,6 +270,22 @@ fn circles(count: Int, size: Int) -> List<List<Int>> {
     start = member - member % size
     [start + (member + 1) % size, start + (member + size - 1) % size]
   })
+}
+
+fn beside_a_circle(take rankings: List<List<Int>>) -> List<List<Int>> {
+  (a, b, c) = (rankings.size, rankings.size + 1, rankings.size + 2)
+  rankings.append([[b, c], [c, a], [a, b]])
+  rankings
+}
+
+// Puts everyone in a circle of three, so that all their other choices can only be offers.
+fn after_circles(rankings: [List<Int>]) -> List<List<Int>> {
+  var result = circles(rankings.size / 3, 3)
+  for member, ranking in rankings {
+    result[member].append(ranking.filter(other => other / 3 != member / 3))
+  }
+
+  result
 }
 
 // The first 2 * size members are an even circle, which makes a path of `size` members. The last of
