@@ -12,7 +12,8 @@ import ./rooms/edits
 import ./rooms/offers
 import ./rooms/switches
 import ./rules {
-  are_apart, are_in_order, are_to_blame, has_mistake, is_odd_circle, is_stable, is_well_formed,
+  are_allowed, are_apart, are_in_order, are_sorted, are_the_switches, are_to_blame, has_just,
+  has_mistake, is_at_fault, is_odd_circle, is_pairing, is_stable, is_well_formed,
 }
 
 pub type Mistake = not_a_member | themself | repeated
@@ -156,7 +157,7 @@ pub fn room_list(rankings: [List<Int>]) -> RoomList fails InvalidChoice<Int> {
       choices = group.choices_of(rankings)
       housing = offers.house(choices, impasse)
       RoomList {
-        switches: switches.among(choices, housing.partners),
+        switches: switches.among(rankings, choices, housing.partners),
         partners: housing.partners,
         circles: impasse.circles,
         stepped_out: housing.stepped_out,
@@ -169,7 +170,28 @@ pub fn room_list(rankings: [List<Int>]) -> RoomList fails InvalidChoice<Int> {
 // pairs may come in any order, either way round, and may leave anyone alone.
 pub fn check_pairs(rankings: [List<Int>], pairs: [(Int, Int)]) -> CheckedList
     fails InvalidChoice<Int> | InvalidPair<Int> {
+  // It's only refused for a real mistake, and one in the rankings comes first.
+  claim succeeds == (is_well_formed(rankings) and are_allowed(rankings, pairs))
+  claim if fails InvalidChoice(invalid) { has_mistake(rankings, invalid) }
+  claim if fails InvalidPair(invalid) {
+    is_well_formed(rankings) and is_at_fault(rankings, pairs, invalid)
+  }
+
+  claim never panics
+  claim terminates
+
+  // Nobody's partner is changed.
+  claim if succeeds {
+    is_pairing(rankings, result.partners) and has_just(result.partners, pairs)
+  }
+
+  // The switches are exactly the twos who would both rather have each other, each once and in
+  // order.
+  claim if succeeds {
+    are_the_switches(rankings, result.partners, result.switches) and are_sorted(result.switches)
+  }
+
   group.check(rankings)
   partners = edits.partners_in(rankings, pairs)
-  CheckedList { partners, switches: switches.among(group.choices_of(rankings), partners) }
+  CheckedList { partners, switches: switches.among(rankings, group.choices_of(rankings), partners) }
 }

@@ -2,7 +2,7 @@
 
 pub module
 
-import ./roommates { InvalidChoice }
+import ./roommates { InvalidChoice, InvalidPair }
 
 // Each member ranks only other members, and none of them twice.
 pub spec fn is_well_formed(rankings: [List<Int>]) -> Bool {
@@ -131,4 +131,88 @@ pub spec fn are_in_order(circles: [List<Int>]) -> Bool {
         circles[earlier].size > 0 and circles[earlier][0] < circle[0]
       }
   }
+}
+
+// Both are members, and each has ranked the other.
+pub spec fn accept_each_other(rankings: [List<Int>], one: Int, other: Int) -> Bool {
+  0 <= one < rankings.size
+    and 0 <= other < rankings.size
+    and rankings[one].has(other)
+    and rankings[other].has(one)
+}
+
+// Both would rather have each other than what they got.
+pub spec fn is_switch(rankings: [List<Int>], partners: [Int?], one: Int, other: Int) -> Bool {
+  partners.size == rankings.size
+    and 0 <= one < rankings.size
+    and 0 <= other < rankings.size
+    and would_switch(rankings[one], partners[one], other)
+    and would_switch(rankings[other], partners[other], one)
+}
+
+// None of the switches is invented, and none is missed.
+pub spec fn are_the_switches(
+  rankings: [List<Int>],
+  partners: [Int?],
+  switches: [(Int, Int)],
+) -> Bool {
+  (every two in switches { is_switch(rankings, partners, two.0, two.1) })
+    and every one in 0..rankings.size {
+      every other in one + 1..rankings.size {
+        if is_switch(rankings, partners, one, other) { switches.has((one, other)) }
+      }
+    }
+}
+
+// Each two has its lower number first. They're sorted by that and then the other, with no repeats.
+pub spec fn are_sorted(twos: [(Int, Int)]) -> Bool {
+  every at, two in twos {
+    two.0 < two.1 and every earlier in 0..at {
+      twos[earlier].0 < two.0 or (twos[earlier].0 == two.0 and twos[earlier].1 < two.1)
+    }
+  }
+}
+
+pub spec fn share_a_member<Member: Equal + Exact>(
+  pair: (Member, Member),
+  other: (Member, Member),
+) -> Bool {
+  pair.0 == other.0 or pair.0 == other.1 or pair.1 == other.0 or pair.1 == other.1
+}
+
+// Each pair is of two members who accept each other, and nobody is in two pairs.
+pub spec fn are_allowed(rankings: [List<Int>], pairs: [(Int, Int)]) -> Bool {
+  every at, pair in pairs {
+    pair.0 != pair.1
+      and accept_each_other(rankings, pair.0, pair.1)
+      and every earlier in 0..at { not share_a_member(pairs[earlier], pair) }
+  }
+}
+
+// This pair is in the list where it's said to be, and really does have this mistake.
+pub spec fn is_at_fault(
+  rankings: [List<Int>],
+  pairs: [(Int, Int)],
+  invalid: InvalidPair<Int>,
+) -> Bool {
+  (one, other) = invalid.pair
+  0 <= invalid.at < pairs.size and pairs[invalid.at] == invalid.pair and match invalid.mistake {
+    :not_a_member => not (0 <= one < rankings.size and 0 <= other < rankings.size)
+    :themself => one == other
+    :in_two_pairs => any earlier in 0..invalid.at { share_a_member(pairs[earlier], invalid.pair) }
+    :not_accepted => not accept_each_other(rankings, one, other)
+  }
+}
+
+// Two members are partners just if they're one of these pairs, either way round.
+pub spec fn has_just(partners: [Int?], pairs: [(Int, Int)]) -> Bool {
+  (every pair in pairs {
+    0 <= pair.0 < partners.size
+      and 0 <= pair.1 < partners.size
+      and partners[pair.0] == pair.1
+      and partners[pair.1] == pair.0
+  })
+    and every member, entry in partners {
+      if entry is some(partner) { pairs.has((member, partner)) or pairs.has((partner, member)) }
+    }
 }
