@@ -14,6 +14,7 @@ import ./rooms/switches
 import ./rules {
   are_allowed, are_apart, are_in_order, are_sorted, are_the_switches, are_to_blame, has_just,
   has_mistake, is_at_fault, is_odd_circle, is_pairing, is_stable, is_well_formed,
+  keeps_outside_pairs, leaves_no_two_alone, pairs_off_without,
 }
 
 pub type Mistake = not_a_member | themself | repeated
@@ -151,11 +152,50 @@ pub fn pair_up(rankings: [List<Int>]) -> Outcome fails InvalidChoice<Int> {
 // Returns `pair_up`'s pairing if that's stable. Otherwise the fallback's pairs outside the circles
 // stay, and one member steps out of each circle, to take the cheapest offer that's left for it.
 pub fn room_list(rankings: [List<Int>]) -> RoomList fails InvalidChoice<Int> {
+  // Well-formed rankings always get an answer. Any others are refused for a mistake that they have.
+  claim succeeds == is_well_formed(rankings)
+  claim if fails invalid { has_mistake(rankings, invalid) }
+  claim never panics
+  claim terminates
+
+  // Partners accept each other, nobody has two, and no two who accept each other are both alone.
+  claim if succeeds {
+    is_pairing(rankings, result.partners) and leaves_no_two_alone(rankings, result.partners)
+  }
+
+  // The switches are exactly the twos who would both prefer each other, each once and in order.
+  claim if succeeds {
+    are_the_switches(rankings, result.partners, result.switches) and are_sorted(result.switches)
+  }
+
+  // Every switch includes someone who stepped out.
+  claim if succeeds {
+    every two in result.switches {
+      result.stepped_out.has(two.0) or result.stepped_out.has(two.1)
+    }
+  }
+
+  // Exactly one member steps out of each circle, and the others pair off with their neighbors.
+  claim if succeeds {
+    result.stepped_out.size == result.circles.size and every at, circle in result.circles {
+      pairs_off_without(circle, result.stepped_out[at], result.partners)
+    }
+  }
+
+  // It's `pair_up`'s stable pairing, or else has its circles and keeps its pairs outside them.
+  claim if succeeds and pair_up(rankings) returns outcome {
+    match outcome {
+      :stable(partners) => result.partners == partners and result.circles.is_empty()
+      :impossible(impasse) => result.circles == impasse.circles
+        and keeps_outside_pairs(impasse.circles, impasse.fallback, result.partners)
+    }
+  }
+
   match pair_up(rankings) {
     :stable(partners) => RoomList { partners, circles: [], stepped_out: [], switches: [] }
     :impossible(impasse) => {
       choices = group.choices_of(rankings)
-      housing = offers.house(choices, impasse)
+      housing = offers.house(rankings, choices, impasse)
       RoomList {
         switches: switches.among(rankings, choices, housing.partners),
         partners: housing.partners,
@@ -185,7 +225,7 @@ pub fn check_pairs(rankings: [List<Int>], pairs: [(Int, Int)]) -> CheckedList
     is_pairing(rankings, result.partners) and has_just(result.partners, pairs)
   }
 
-  // The switches are exactly the twos who would both rather have each other, each once and in
+  // The switches are exactly the twos who would both prefer each other, each once and in
   // order.
   claim if succeeds {
     are_the_switches(rankings, result.partners, result.switches) and are_sorted(result.switches)

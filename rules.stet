@@ -216,3 +216,44 @@ pub spec fn has_just(partners: [Int?], pairs: [(Int, Int)]) -> Bool {
       if entry is some(partner) { pairs.has((member, partner)) or pairs.has((partner, member)) }
     }
 }
+
+// No two who accept each other are both alone.
+pub spec fn leaves_no_two_alone(rankings: [List<Int>], partners: [Int?]) -> Bool {
+  partners.size == rankings.size and every one in 0..rankings.size {
+    every other in 0..rankings.size {
+      if accept_each_other(rankings, one, other) {
+        partners[one] is not none or partners[other] is not none
+      }
+    }
+  }
+}
+
+pub spec fn is_in_any(circles: [List<Int>], member: Int) -> Bool {
+  any circle in circles { circle.has(member) }
+}
+
+pub spec fn are_neighbors(circle: [Int], one: Int, other: Int) -> Bool {
+  circle.has(one)
+    and circle.has(other)
+    and (one_before(circle, one) == other or one_before(circle, other) == one)
+}
+
+// `out` is in this circle, and each of the others is paired with a neighbor who isn't `out`.
+pub spec fn pairs_off_without(circle: [Int], out: Int, partners: [Int?]) -> Bool {
+  circle.has(out) and every member in circle {
+    member == out
+      or (0 <= member < partners.size
+        and partners[member] is some(partner)
+        and 0 <= partner < partners.size
+        and partners[partner] == member
+        and partner != out
+        and are_neighbors(circle, member, partner))
+  }
+}
+
+// Every pair of the fallback that's outside the circles is still a pair.
+pub spec fn keeps_outside_pairs(circles: [List<Int>], fallback: [Int?], partners: [Int?]) -> Bool {
+  partners.size == fallback.size and every member, entry in fallback {
+    entry is none or is_in_any(circles, member) or partners[member] == entry
+  }
+}

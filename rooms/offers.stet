@@ -4,47 +4,121 @@
 // A *party* can take one offer. It's either a whole circle, which goes by the number of its last
 // member, or one member who's unpaired in the fallback. Nobody else is in a party.
 
+part proofs/offers
+
 import ../irving/circles { pair_off }
-import ../irving/group { Choice, unranked }
+import ../irving/group { Choice, is_index_of, unranked }
 import ../roommates { Impasse, Partners }
+import ../rules {
+  accept_each_other, are_apart, are_neighbors, are_to_blame, is_in_any, is_odd_circle, is_pairing,
+  is_stable, is_switch, is_well_formed, keeps_outside_pairs, leaves_no_two_alone, one_before,
+  pairs_off_without, rank_in, sure_of, would_switch,
+}
 
 pub data Housing { partners: Partners, stepped_out: List<Int> }
 
 // Two members of different parties who accept each other.
 data Offer { earlier: Int, later: Int, cost: Int }
 
-pub fn house(choices: [List<Choice>], impasse: Impasse) -> Housing {
-  parties = parties_of(impasse)
+pub fn house(rankings: [List<Int>], choices: [List<Choice>], impasse: Impasse) -> Housing {
+  proved require is_impasse_of(rankings, impasse) and is_index_of(choices, rankings)
+  claim is_pairing(rankings, result.partners) and leaves_no_two_alone(rankings, result.partners)
+  claim keeps_outside_pairs(impasse.circles, impasse.fallback, result.partners)
+  claim result.stepped_out.size == impasse.circles.size and every at, circle in impasse.circles {
+    pairs_off_without(circle, result.stepped_out[at], result.partners)
+  }
+
+  claim every one in 0..rankings.size {
+    every other in 0..rankings.size {
+      if is_switch(rankings, result.partners, one, other) {
+        result.stepped_out.has(one) or result.stepped_out.has(other)
+      }
+    }
+  }
+
+  claim never panics
+
+  parties = parties_of(impasse.circles, impasse.fallback)
+  proof parties_are_circles(rankings, impasse, parties)
   var partners = List.filled_by(parties.size, member => {
     if parties[member] is none { impasse.fallback[member] } else { none }
   })
 
-  take_offers(cheapest_first(offers_among(choices, parties)), parties, edit partners)
-  var stepped_out = List<Int>()
-  for circle in impasse.circles { stepped_out.push(step_out(circle, edit partners)) }
+  offers = cheapest_first(offers_among(rankings, choices, parties))
+  prove are_offers(rankings, parties, offers, rankings.size)
+  take_offers(rankings, offers, parties, edit partners)
+  spec taken = partners
+  prove takes_one_each(rankings, parties, impasse.fallback, taken)
+  stepped_out = step_out_of_each(impasse.circles, edit partners)
+  housing = Housing { partners, stepped_out }
 
-  Housing { partners, stepped_out }
+  proof housing_is_pairing(rankings, impasse, parties, taken, housing)
+  proof no_two_are_alone(rankings, impasse, parties, taken, housing)
+  prove every one in 0..rankings.size {
+    every other in 0..rankings.size {
+      if is_switch(rankings, housing.partners, one, other) {
+        housing.stepped_out.has(one) or housing.stepped_out.has(other)
+      }
+    }
+  } by {
+    switches_have_one_who_stepped_out(rankings, impasse, parties, taken, housing, one, other)
+  }
+
+  housing
 }
 
 // Returns each member's party, if they're in one.
-fn parties_of(impasse: Impasse) -> List<Int?> {
-  var parties = List.filled_by(impasse.fallback.size, member => {
-    if impasse.fallback[member] is none { some(member) } else { none }
+fn parties_of(circles: [List<Int>], fallback: [Int?]) -> List<Int?> {
+  proved require are_apart(circles) and every circle in circles {
+    every member in circle { 0 <= member < fallback.size }
+  }
+
+  claim are_parties_of(result, circles, fallback)
+  claim never panics
+
+  var parties = List.filled_by(fallback.size, member => {
+    if fallback[member] is none { some(member) } else { none }
   })
 
-  for circle in impasse.circles {
-    for member in circle { parties[member] = circle[circle.size - 1] }
+  for at, circle in circles {
+    invariant are_parties_of(parties, circles[..at], fallback)
+
+    spec was = parties
+    for done, member in circle {
+      invariant parties.size == was.size and every other, party in parties {
+        if circle[..done].has(other) {
+          party == circle[circle.size - 1]
+        } else {
+          party == was[other]
+        }
+      }
+
+      parties[member] = circle[circle.size - 1]
+    }
   }
 
   parties
 }
 
 // Lists the offers in the order of their later members.
-fn offers_among(choices: [List<Choice>], parties: [Int?]) -> List<Offer> {
+fn offers_among(rankings: [List<Int>], choices: [List<Choice>], parties: [Int?]) -> List<Offer> {
+  proved require is_index_of(choices, rankings) and parties.size == rankings.size
+  claim are_offers(rankings, parties, result, rankings.size)
+  claim never panics
+
   var offers = List<Offer>()
   for later, row in choices {
+    invariant are_offers(rankings, parties, offers, later)
+
     own = parties[later] else continue
     for rank, choice in row {
+      invariant are_offers(rankings, parties, offers, later)
+      invariant every earlier in rankings[later][..rank] {
+        if earlier < later and is_offer(rankings, parties, earlier, later) {
+          has_offer(offers, earlier, later)
+        }
+      }
+
       if choice.member > later or choice.rank_back == unranked { continue }
       if parties[choice.member] is some(party) and party != own {
         // Ranks count from 0, and places from 1.
@@ -60,15 +134,34 @@ fn offers_among(choices: [List<Choice>], parties: [Int?]) -> List<Offer> {
 // These are radix sorts, so they take linear time. Each keeps ties in order, so offers that cost
 // the same end up sorted by their earlier members, and then by their later ones.
 fn cheapest_first(take offers: List<Offer>) -> List<Offer> {
+  claim is_permutation(result, offers)
+  claim never panics
+
   offers.sort_by_int(offer => offer.earlier)
   offers.sort_by_int(offer => offer.cost)
   offers
 }
 
 // Makes each offer a pair, unless one of its parties has already taken one.
-fn take_offers(offers: [Offer], parties: [Int?], edit partners: [Int?]) {
+fn take_offers(rankings: [List<Int>], offers: [Offer], parties: [Int?], edit partners: [Int?]) {
+  proved require is_pairing(rankings, partners)
+    and parties.size == rankings.size
+    and are_in_range(parties)
+  proved require are_offers(rankings, parties, offers, rankings.size)
+  proved require every member, party in parties { party is none or partners[member] is none }
+  claim takes_one_each(rankings, parties, old partners, partners)
+  claim leaves_no_offer(rankings, parties, partners)
+  claim never panics
+
   var has_taken = List.filled(parties.size, false)
-  for offer in offers {
+  for at, offer in offers {
+    invariant takes_one_each(rankings, parties, old partners, partners)
+    invariant has_taken.size == parties.size
+      and every party, is_taken in has_taken { is_taken == is_served(parties, partners, party) }
+    invariant every done in offers[..at] {
+      has_taken[parties[done.earlier] else 0] or has_taken[parties[done.later] else 0]
+    }
+
     one = parties[offer.earlier] else panic("an offer is between parties")
     other = parties[offer.later] else panic("an offer is between parties")
     if has_taken[one] or has_taken[other] { continue }
@@ -79,9 +172,48 @@ fn take_offers(offers: [Offer], parties: [Int?], edit partners: [Int?]) {
   }
 }
 
+fn step_out_of_each(circles: [List<Int>], edit partners: [Int?]) -> List<Int> {
+  proved require are_apart(circles) and every circle in circles {
+    circle.size % 2 == 1
+      and circle.all_distinct(member => member)
+      and has_one_taker_at_most(circle, partners)
+  }
+
+  claim have_stepped_out(circles, result, old partners, partners)
+  claim never panics
+
+  var stepped_out = List<Int>()
+  for at, circle in circles {
+    invariant have_stepped_out(circles[..at], stepped_out, old partners, partners)
+
+    prove every member in circle { partners[member] == (old partners)[member] }
+    stepped_out.push(step_out(circle, edit partners))
+  }
+
+  stepped_out
+}
+
 // Returns the member who took an offer, or else the last, and pairs off the rest of the circle.
 fn step_out(circle: [Int], edit partners: [Int?]) -> Int {
+  proved require circle.size % 2 == 1 and circle.all_distinct(member => member)
+  proved require has_one_taker_at_most(circle, partners)
+  claim has_stepped_out(circle, result, old partners, partners)
+  claim every other in 0..partners.size {
+    circle.has(other) or partners[other] == (old partners)[other]
+  }
+
+  claim never panics
+
   at = circle.find_where(member => partners[member] is not none) else circle.size - 1
-  pair_off(circle[at + 1..] + circle[..at], edit partners)
+  rest = circle[at + 1..] + circle[..at]
+  proof rest_are_neighbors(circle, at, rest)
+  pair_off(rest, edit partners)
+  prove every place, member in rest {
+    partner = rest[if place % 2 == 0 { place + 1 } else { place - 1 }]
+    partners[member] == partner
+      and partners[partner] == member
+      and are_neighbors(circle, member, partner)
+  }
+
   circle[at]
 }

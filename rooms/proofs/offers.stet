@@ -1,0 +1,280 @@
+// What each stage of `house` leaves, and why only those who step out can be in a switch.
+
+part of offers
+
+// What `pair_up` promises of an impasse, as far as housing relies on it.
+pub spec fn is_impasse_of(rankings: [List<Int>], impasse: Impasse) -> Bool {
+  is_well_formed(rankings)
+    and is_stable(rankings, impasse.fallback, impasse.left_out)
+    and are_apart(impasse.circles)
+    and are_to_blame(rankings, impasse.circles, impasse.fallback)
+    and (every circle in impasse.circles { is_odd_circle(rankings, circle) })
+    and impasse.left_out.size == impasse.circles.size
+    and every at, circle in impasse.circles { circle.last() == impasse.left_out[at] }
+}
+
+spec fn are_parties_of(parties: [Int?], circles: [List<Int>], fallback: [Int?]) -> Bool {
+  parties.size == fallback.size
+    and (every circle in circles {
+      every member in circle {
+        0 <= member < parties.size and parties[member] == circle[circle.size - 1]
+      }
+    })
+    and every member, party in parties {
+      is_in_any(circles, member)
+        or if fallback[member] is none { party == member } else { party is none }
+    }
+}
+
+spec fn are_in_range(parties: [Int?]) -> Bool {
+  every entry in parties {
+    if entry is some(party) { 0 <= party < parties.size }
+  }
+}
+
+spec fn is_offer(rankings: [List<Int>], parties: [Int?], one: Int, other: Int) -> Bool {
+  parties.size == rankings.size
+    and accept_each_other(rankings, one, other)
+    and parties[one] is not none
+    and parties[other] is not none
+    and parties[one] != parties[other]
+}
+
+// These are all real, and have every offer whose later member is below `done`.
+spec fn are_offers(rankings: [List<Int>], parties: [Int?], offers: [Offer], done: Int) -> Bool {
+  (every offer in offers { is_offer(rankings, parties, offer.earlier, offer.later) })
+    and every later in 0..done {
+      every earlier in 0..later {
+        if is_offer(rankings, parties, earlier, later) { has_offer(offers, earlier, later) }
+      }
+    }
+}
+
+spec fn has_offer(offers: [Offer], earlier: Int, later: Int) -> Bool {
+  any offer in offers { offer.earlier == earlier and offer.later == later }
+}
+
+// Someone in this party has a partner.
+spec fn is_served(parties: [Int?], partners: [Int?], party: Int?) -> Bool {
+  parties.size == partners.size
+    and any member in 0..parties.size { parties[member] == party and partners[member] is not none }
+}
+
+// Each party has taken one offer at most, and those in no party have the partners that they had.
+spec fn takes_one_each(rankings: [List<Int>], parties: [Int?], was: [Int?], now: [Int?]) -> Bool {
+  is_pairing(rankings, now)
+    and parties.size == now.size
+    and was.size == now.size
+    and (every member, party in parties {
+      if party is none {
+        now[member] == was[member]
+      } else if now[member] is some(partner) {
+        parties[partner] != party
+      } else {
+        true
+      }
+    })
+    and every one in 0..now.size {
+      every other in 0..now.size {
+        if parties[one] is not none and parties[one] == parties[other] and one != other {
+          now[one] is none or now[other] is none
+        }
+      }
+    }
+}
+
+// No offer is left that both of its parties could still take.
+spec fn leaves_no_offer(rankings: [List<Int>], parties: [Int?], partners: [Int?]) -> Bool {
+  every one in 0..parties.size {
+    every other in 0..parties.size {
+      if is_offer(rankings, parties, one, other) {
+        is_served(parties, partners, parties[one]) or is_served(parties, partners, parties[other])
+      }
+    }
+  }
+}
+
+spec fn has_one_taker_at_most(circle: [Int], partners: [Int?]) -> Bool {
+  (every member in circle { 0 <= member < partners.size }) and every one in circle {
+    every other in circle {
+      one == other or partners[one] is none or partners[other] is none
+    }
+  }
+}
+
+// `out` keeps what they had, which is all that the circle had, and the rest have paired off.
+spec fn has_stepped_out(circle: [Int], out: Int, was: [Int?], now: [Int?]) -> Bool {
+  was.size == now.size and pairs_off_without(circle, out, now) and every member in circle {
+    0 <= member < was.size
+      and if member == out { now[member] == was[member] } else { was[member] is none }
+  }
+}
+
+// Those of a circle from just after `at`, around to just before it.
+proof fn rest_are_neighbors(circle: [Int], at: Int, rest: [Int]) {
+  require 0 <= at < circle.size and circle.all_distinct(member => member)
+  require rest == circle[at + 1..] + circle[..at]
+  claim rest.all_distinct(member => member)
+  claim every member in rest { circle.has(member) and member != circle[at] }
+  claim every member in circle { member == circle[at] or rest.has(member) }
+  claim every place in 1..rest.size { one_before(circle, rest[place]) == rest[place - 1] }
+}
+
+proof fn parties_are_circles(rankings: [List<Int>], impasse: Impasse, parties: [Int?]) {
+  require is_impasse_of(rankings, impasse)
+    and are_parties_of(parties, impasse.circles, impasse.fallback)
+  claim are_in_range(parties)
+  claim every one in 0..parties.size {
+    every other in 0..parties.size {
+      if one != other and parties[one] is not none and parties[one] == parties[other] {
+        any circle in impasse.circles { circle.has(one) and circle.has(other) }
+      }
+    }
+  }
+
+  claim every member, party in parties {
+    if party is none {
+      impasse.fallback[member] is some(partner) and parties[partner] is none
+    }
+  }
+}
+
+// The pairing is `taken` once the offers are settled, and `housing` once the circles have paired
+// off.
+spec fn is_housed(
+  rankings: [List<Int>],
+  impasse: Impasse,
+  parties: [Int?],
+  taken: [Int?],
+  housing: Housing,
+) -> Bool {
+  is_impasse_of(rankings, impasse)
+    and are_parties_of(parties, impasse.circles, impasse.fallback)
+    and takes_one_each(rankings, parties, impasse.fallback, taken)
+    and have_stepped_out(impasse.circles, housing.stepped_out, taken, housing.partners)
+}
+
+spec fn have_stepped_out(
+  circles: [List<Int>],
+  stepped_out: [Int],
+  was: [Int?],
+  now: [Int?],
+) -> Bool {
+  stepped_out.size == circles.size
+    and was.size == now.size
+    and (every at, circle in circles { has_stepped_out(circle, stepped_out[at], was, now) })
+    and every member in 0..now.size { is_in_any(circles, member) or now[member] == was[member] }
+}
+
+proof fn neighbors_accept(rankings: [List<Int>], circle: [Int], member: Int, partner: Int) {
+  require is_odd_circle(rankings, circle) and are_neighbors(circle, member, partner)
+  claim accept_each_other(rankings, member, partner)
+  claim rank_in(rankings[member], partner) <= rank_in(rankings[member], one_before(circle, member))
+}
+
+proof fn housing_is_pairing(
+  rankings: [List<Int>],
+  impasse: Impasse,
+  parties: [Int?],
+  taken: [Int?],
+  housing: Housing,
+) {
+  require is_housed(rankings, impasse, parties, taken, housing)
+  claim is_pairing(rankings, housing.partners)
+
+  prove every member, entry in taken { entry is none or housing.partners[member] == entry }
+  prove every at, circle in impasse.circles {
+    every member in circle {
+      if member != housing.stepped_out[at] and housing.partners[member] is some(partner) {
+        rankings[member].has(partner)
+      }
+    }
+  } by {
+    neighbors_accept(rankings, circle, member, housing.partners[member] else member)
+  }
+}
+
+// Whoever is alone is in a party that took no offer, and is the only one of it who's alone.
+proof fn no_two_are_alone(
+  rankings: [List<Int>],
+  impasse: Impasse,
+  parties: [Int?],
+  taken: [Int?],
+  housing: Housing,
+) {
+  require is_housed(rankings, impasse, parties, taken, housing)
+    and leaves_no_offer(rankings, parties, taken)
+  claim leaves_no_two_alone(rankings, housing.partners)
+
+  parties_are_circles(rankings, impasse, parties)
+  prove every member, entry in housing.partners {
+    if entry is none {
+      parties[member] is not none and not is_served(parties, taken, parties[member])
+    }
+  }
+
+  prove every one in 0..parties.size {
+    every other in 0..parties.size {
+      if one != other and housing.partners[one] is none and housing.partners[other] is none {
+        parties[one] != parties[other]
+      }
+    }
+  }
+}
+
+// No two members would both rather have each other than whom they're sure of.
+proof fn sure_partners_hold(rankings: [List<Int>], impasse: Impasse, one: Int, other: Int) {
+  require is_impasse_of(rankings, impasse)
+    and 0 <= one < rankings.size
+    and 0 <= other < rankings.size
+  claim not would_switch(rankings[one], sure_of(impasse.circles, impasse.fallback[one], one), other)
+    or not would_switch(
+      rankings[other],
+      sure_of(impasse.circles, impasse.fallback[other], other),
+      one,
+    )
+}
+
+// Anyone who hasn't stepped out has done at least as well as whom they were sure of.
+proof fn stayers_lose_nothing(
+  rankings: [List<Int>],
+  impasse: Impasse,
+  parties: [Int?],
+  taken: [Int?],
+  housing: Housing,
+  member: Int,
+  other: Int,
+) {
+  require is_housed(rankings, impasse, parties, taken, housing)
+  require 0 <= member < rankings.size and not housing.stepped_out.has(member)
+  require would_switch(rankings[member], housing.partners[member], other)
+  claim would_switch(
+    rankings[member],
+    sure_of(impasse.circles, impasse.fallback[member], member),
+    other,
+  )
+
+  if impasse.circles.find_where(circle => circle.has(member)) is some(at) {
+    neighbors_accept(rankings, impasse.circles[at], member, housing.partners[member] else member)
+  }
+}
+
+proof fn switches_have_one_who_stepped_out(
+  rankings: [List<Int>],
+  impasse: Impasse,
+  parties: [Int?],
+  taken: [Int?],
+  housing: Housing,
+  one: Int,
+  other: Int,
+) {
+  require is_housed(rankings, impasse, parties, taken, housing)
+    and is_switch(rankings, housing.partners, one, other)
+  claim housing.stepped_out.has(one) or housing.stepped_out.has(other)
+
+  if not housing.stepped_out.has(one) and not housing.stepped_out.has(other) {
+    stayers_lose_nothing(rankings, impasse, parties, taken, housing, one, other)
+    stayers_lose_nothing(rankings, impasse, parties, taken, housing, other, one)
+    sure_partners_hold(rankings, impasse, one, other)
+  }
+}
