@@ -2,11 +2,12 @@
 
 pub module
 
-part proofs/named
+part proofs/named, proofs/named_rooms
 
 import ./named_rules {
-  are_in_order, are_to_blame, has_mistake, is_in_order, is_odd_circle, is_pairing, is_stable,
-  is_well_formed, lists_everyone_once, partner_in, times_listed,
+  accept_each_other, are_allowed, are_in_order, are_same_pairs, are_sorted, are_the_switches,
+  are_to_blame, has_mistake, is_at_fault, is_in_order, is_odd_circle, is_pairing, is_stable,
+  is_switch, is_well_formed, leaves_no_two_alone, lists_everyone_once, partner_in, times_listed,
 }
 import ./roommates { InvalidChoice, InvalidPair, Partners }
 import ./rules { are_apart, one_before, rank_in, sure_of, would_switch }
@@ -109,12 +110,7 @@ pub fn pair_up<Name: Key + Copy + Owned>(rankings: Map<Name, List<Name>>) -> Out
   by_number = numbered(names, rankings)
   proof well_formed_alike(rankings, names, by_number)
   outcome = roommates.pair_up(by_number) catch invalid {
-    proof counts_alike(
-      rankings[names[invalid.member]],
-      names,
-      by_number[invalid.member],
-      invalid.choice,
-    )
+    proof mistakes_alike(rankings, names, by_number, invalid)
     fail named_choice(names, invalid)
   }
 
@@ -161,17 +157,77 @@ pub fn pair_up<Name: Key + Copy + Owned>(rankings: Map<Name, List<Name>>) -> Out
 // stay, and one member steps out of each circle, to take the cheapest offer that's left for it.
 pub fn room_list<Name: Key + Copy + Owned>(rankings: Map<Name, List<Name>>) -> RoomList<Name>
     fails InvalidChoice<Name> {
+  // Well-formed rankings always get an answer. Any others are refused for a mistake that they have.
+  claim succeeds == is_well_formed(rankings)
+  claim if fails invalid { has_mistake(rankings, invalid) }
+  claim never panics
+  claim terminates
+
+  // Partners accept each other, and each member is in the answer exactly once: in a pair or alone.
+  claim if succeeds {
+    is_pairing(rankings, result.pairs)
+      and lists_everyone_once(rankings, Pairing { pairs: result.pairs, unpaired: result.alone }, [])
+  }
+
+  // The switches are exactly the twos who would both prefer each other.
+  claim if succeeds { are_the_switches(rankings, result.pairs, result.switches) }
+
+  // The answer follows the order of the rankings' keys.
+  claim if succeeds {
+    is_in_order(rankings.keys(), result.pairs, result.alone)
+      and are_sorted(rankings.keys(), result.switches)
+  }
+
+  // No two who accept each other are both alone.
+  claim if succeeds { leaves_no_two_alone(rankings, result.pairs) }
+
+  // Every switch includes someone who stepped out, and that's one member of each circle.
+  claim if succeeds {
+    every two in result.switches {
+      result.stepped_out.has(two.0) or result.stepped_out.has(two.1)
+    }
+  }
+
+  claim if succeeds {
+    result.stepped_out.size == result.circles.size
+      and every at, circle in result.circles { circle.has(result.stepped_out[at]) }
+  }
+
+  // It only has circles if no pairing at all is stable. They're odd, and nobody is in two.
+  claim if succeeds and result.circles.size > 0 {
+    every pairs: List<(Name, Name)> { not is_stable(rankings, pairs, []) }
+  }
+
+  claim if succeeds {
+    are_apart(result.circles) and every circle in result.circles { is_odd_circle(rankings, circle) }
+  }
+
   names = rankings.keys()
   by_number = numbered(names, rankings)
-  list = roommates.room_list(by_number) catch invalid { fail named_choice(names, invalid) }
-  found = pairing(names, list.partners, [])
-  RoomList {
-    pairs: found.pairs,
-    alone: found.unpaired,
-    circles: list.circles.map(circle => names_of(names, circle)),
-    stepped_out: names_of(names, list.stepped_out),
-    switches: named_twos(names, list.switches),
+  proof well_formed_alike(rankings, names, by_number)
+  list = roommates.room_list(by_number) catch invalid {
+    proof mistakes_alike(rankings, names, by_number, invalid)
+    fail named_choice(names, invalid)
   }
+
+  found = pairing(names, list.partners, [])
+  circles = list.circles.map(circle => names_of(names, circle))
+  stepped_out = names_of(names, list.stepped_out)
+  switches = named_twos(names, list.switches)
+
+  // Each rule that holds of the numbers carries over to the names.
+  proof named_pairs_are_whole(rankings, names, by_number, found, list.partners)
+  proof named_switches_are_exact(
+    rankings, names, by_number, found.pairs, list.partners, switches, list.switches,
+  )
+  proof named_twos_are_sorted(names, switches, list.switches)
+  proof no_two_names_are_alone(rankings, names, by_number, found.pairs, list.partners)
+  proof named_circles_are_odd(rankings, names, by_number, circles, list.circles)
+  proof names_step_out(names, circles, list.circles, stepped_out, list.stepped_out)
+  proof named_switches_include(names, switches, list.switches, stepped_out, list.stepped_out)
+  proof if circles.size > 0 { none_is_stable_by_name(rankings, names, by_number) }
+
+  RoomList { pairs: found.pairs, alone: found.unpaired, circles, stepped_out, switches }
 }
 
 // Checks a list of pairs that was made or edited by hand, and says who would then ask to move. The
@@ -180,27 +236,64 @@ pub fn check_pairs<Name: Key + Copy + Owned>(
   rankings: Map<Name, List<Name>>,
   pairs: [(Name, Name)],
 ) -> CheckedList<Name> fails InvalidChoice<Name> | InvalidPair<Name> {
+  // It's only refused for a real mistake, and one in the rankings comes first.
+  claim succeeds == (is_well_formed(rankings) and are_allowed(rankings, pairs))
+  claim if fails InvalidChoice(invalid) { has_mistake(rankings, invalid) }
+  claim if fails InvalidPair(invalid) {
+    is_well_formed(rankings) and is_at_fault(rankings, pairs, invalid)
+  }
+
+  claim never panics
+  claim terminates
+
+  // Nobody's partner is changed.
+  claim if succeeds { are_same_pairs(result.pairs, pairs) }
+
+  // Partners accept each other, and each member is in the answer exactly once: in a pair or alone.
+  claim if succeeds {
+    is_pairing(rankings, result.pairs)
+      and lists_everyone_once(rankings, Pairing { pairs: result.pairs, unpaired: result.alone }, [])
+  }
+
+  // The switches are exactly the twos who would both prefer each other.
+  claim if succeeds { are_the_switches(rankings, result.pairs, result.switches) }
+
+  // The answer follows the order of the rankings' keys.
+  claim if succeeds {
+    is_in_order(rankings.keys(), result.pairs, result.alone)
+      and are_sorted(rankings.keys(), result.switches)
+  }
+
   names = rankings.keys()
   by_number = numbered(names, rankings)
-
-  // A stranger gets a number that no member has, to be refused after any mistake in the rankings.
-  numbered_pairs =
-    pairs.map(pair => (rankings.position(pair.0) else -1, rankings.position(pair.1) else -1))
-  checked = roommates.check_pairs(by_number, numbered_pairs) catch refusal {
+  twos = numbered_pairs(rankings, pairs)
+  proof well_formed_alike(rankings, names, by_number)
+  proof allowed_alike(rankings, names, by_number, twos, pairs)
+  checked = roommates.check_pairs(by_number, twos) catch refusal {
     match refusal {
-      InvalidChoice(invalid) => fail named_choice(names, invalid)
+      InvalidChoice(invalid) => {
+        proof mistakes_alike(rankings, names, by_number, invalid)
+        fail named_choice(names, invalid)
+      }
       InvalidPair(invalid) => {
+        proof accepts_alike(rankings, names, by_number, invalid.pair, pairs[invalid.at])
         fail InvalidPair { at: invalid.at, pair: pairs[invalid.at], mistake: invalid.mistake }
       }
     }
   }
 
   found = pairing(names, checked.partners, [])
-  CheckedList {
-    pairs: found.pairs,
-    alone: found.unpaired,
-    switches: named_twos(names, checked.switches),
-  }
+  switches = named_twos(names, checked.switches)
+
+  // Each rule that holds of the numbers carries over to the names.
+  proof named_pairs_are_whole(rankings, names, by_number, found, checked.partners)
+  proof named_partners_are_kept(names, found.pairs, checked.partners, twos, pairs)
+  proof named_switches_are_exact(
+    rankings, names, by_number, found.pairs, checked.partners, switches, checked.switches,
+  )
+  proof named_twos_are_sorted(names, switches, checked.switches)
+
+  CheckedList { pairs: found.pairs, alone: found.unpaired, switches }
 }
 
 // Replaces each name with its position in `names`.
@@ -227,6 +320,17 @@ fn numbered<Name: Key + Copy + Owned>(
   rankings.map((member, ranking) => ranking.map(choice => {
     numbers.get(choice) else fail InvalidChoice { member, choice, mistake: :not_a_member }
   }))
+}
+
+// A stranger gets a number that no member has, to be refused after any mistake in the rankings.
+fn numbered_pairs<Name: Key + Copy + Owned>(
+  rankings: Map<Name, List<Name>>,
+  pairs: [(Name, Name)],
+) -> List<(Int, Int)> {
+  claim stand_for(result, rankings.keys(), pairs)
+  claim never panics
+
+  pairs.map(pair => (rankings.position(pair.0) else -1, rankings.position(pair.1) else -1))
 }
 
 fn names_of<Name: Copy + Owned>(names: [Name], members: [Int]) -> List<Name> {

@@ -4,8 +4,8 @@
 pub module
 
 import ./named { Pairing }
-import ./roommates { InvalidChoice }
-import ./rules { one_before, rank_in, sure_of, would_switch }
+import ./roommates { InvalidChoice, InvalidPair }
+import ./rules { one_before, rank_in, share_a_member, sure_of, would_switch }
 
 // Each member ranks only other members, and none of them twice.
 pub spec fn is_well_formed<Name: Key + Owned>(rankings: Map<Name, List<Name>>) -> Bool {
@@ -161,5 +161,112 @@ pub spec fn are_in_order<Name: Key + Owned>(names: [Name], circles: [List<Name>]
         circles[earlier].size > 0
           and rank_in(names, circles[earlier][0]) < rank_in(names, circle[0])
       }
+  }
+}
+
+// Both are members, and each has ranked the other.
+pub spec fn accept_each_other<Name: Key + Owned>(
+  rankings: Map<Name, List<Name>>,
+  one: Name,
+  other: Name,
+) -> Bool {
+  rankings.has(one)
+    and rankings.has(other)
+    and rankings[one].has(other)
+    and rankings[other].has(one)
+}
+
+// Both would rather have each other than what they got.
+pub spec fn is_switch<Name: Key + Owned>(
+  rankings: Map<Name, List<Name>>,
+  pairs: [(Name, Name)],
+  one: Name,
+  other: Name,
+) -> Bool {
+  rankings.has(one)
+    and rankings.has(other)
+    and would_switch(rankings[one], partner_in(pairs, one), other)
+    and would_switch(rankings[other], partner_in(pairs, other), one)
+}
+
+// These two are in the list, either way round.
+pub spec fn has_two<Name: Key + Owned>(twos: [(Name, Name)], one: Name, other: Name) -> Bool {
+  twos.has((one, other)) or twos.has((other, one))
+}
+
+// None of the switches is invented, and none is missed.
+pub spec fn are_the_switches<Name: Key + Owned>(
+  rankings: Map<Name, List<Name>>,
+  pairs: [(Name, Name)],
+  switches: [(Name, Name)],
+) -> Bool {
+  (every two in switches { is_switch(rankings, pairs, two.0, two.1) })
+    and every one, _ in rankings {
+      every other, _ in rankings {
+        if is_switch(rankings, pairs, one, other) { has_two(switches, one, other) }
+      }
+    }
+}
+
+// Each two starts with whichever is first in `names`. They're sorted by that one and then the
+// other, with no repeats.
+pub spec fn are_sorted<Name: Key + Owned>(names: [Name], twos: [(Name, Name)]) -> Bool {
+  every at, two in twos {
+    rank_in(names, two.0) < rank_in(names, two.1) and every earlier in 0..at {
+      rank_in(names, twos[earlier].0) < rank_in(names, two.0)
+        or (twos[earlier].0 == two.0 and rank_in(names, twos[earlier].1) < rank_in(names, two.1))
+    }
+  }
+}
+
+// Each pair is of two members who accept each other, and nobody is in two pairs.
+pub spec fn are_allowed<Name: Key + Owned>(
+  rankings: Map<Name, List<Name>>,
+  pairs: [(Name, Name)],
+) -> Bool {
+  every at, pair in pairs {
+    pair.0 != pair.1
+      and accept_each_other(rankings, pair.0, pair.1)
+      and every earlier in 0..at { not share_a_member(pairs[earlier], pair) }
+  }
+}
+
+// This pair is in the list where it's said to be, and really does have this mistake.
+pub spec fn is_at_fault<Name: Key + Owned>(
+  rankings: Map<Name, List<Name>>,
+  pairs: [(Name, Name)],
+  invalid: InvalidPair<Name>,
+) -> Bool {
+  (one, other) = invalid.pair
+  are_members = rankings.has(one) and rankings.has(other)
+  0 <= invalid.at < pairs.size and pairs[invalid.at] == invalid.pair and match invalid.mistake {
+    :not_a_member => not are_members
+    :themself => are_members and one == other
+    :in_two_pairs => are_members
+      and any earlier in 0..invalid.at { share_a_member(pairs[earlier], invalid.pair) }
+    :not_accepted => not accept_each_other(rankings, one, other)
+  }
+}
+
+// Both lists have the same pairs, in any order and either way round.
+pub spec fn are_same_pairs<Name: Key + Owned>(
+  pairs: [(Name, Name)],
+  others: [(Name, Name)],
+) -> Bool {
+  (every pair in pairs { has_two(others, pair.0, pair.1) })
+    and every pair in others { has_two(pairs, pair.0, pair.1) }
+}
+
+// No two who accept each other are both alone.
+pub spec fn leaves_no_two_alone<Name: Key + Owned>(
+  rankings: Map<Name, List<Name>>,
+  pairs: [(Name, Name)],
+) -> Bool {
+  every one, _ in rankings {
+    every other, _ in rankings {
+      if accept_each_other(rankings, one, other) {
+        partner_in(pairs, one) is not none or partner_in(pairs, other) is not none
+      }
+    }
   }
 }

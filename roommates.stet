@@ -182,6 +182,15 @@ pub fn room_list(rankings: [List<Int>]) -> RoomList fails InvalidChoice<Int> {
     }
   }
 
+  // It only has circles if no pairing at all is stable. They're odd, and nobody is in two.
+  claim if succeeds and result.circles.size > 0 {
+    every partners: Partners { not is_stable(rankings, partners, []) }
+  }
+
+  claim if succeeds {
+    are_apart(result.circles) and every circle in result.circles { is_odd_circle(rankings, circle) }
+  }
+
   // It's `pair_up`'s stable pairing, or else has its circles and keeps its pairs outside them.
   claim if succeeds and pair_up(rankings) returns outcome {
     match outcome {

@@ -196,10 +196,12 @@ pub spec fn is_at_fault(
   invalid: InvalidPair<Int>,
 ) -> Bool {
   (one, other) = invalid.pair
+  are_members = 0 <= one < rankings.size and 0 <= other < rankings.size
   0 <= invalid.at < pairs.size and pairs[invalid.at] == invalid.pair and match invalid.mistake {
-    :not_a_member => not (0 <= one < rankings.size and 0 <= other < rankings.size)
-    :themself => one == other
-    :in_two_pairs => any earlier in 0..invalid.at { share_a_member(pairs[earlier], invalid.pair) }
+    :not_a_member => not are_members
+    :themself => are_members and one == other
+    :in_two_pairs => are_members
+      and any earlier in 0..invalid.at { share_a_member(pairs[earlier], invalid.pair) }
     :not_accepted => not accept_each_other(rankings, one, other)
   }
 }

@@ -46,6 +46,20 @@ proof fn counts_alike<Name: Key + Owned>(
   }
 }
 
+proof fn mistakes_alike<Name: Key + Owned>(
+  rankings: Map<Name, List<Name>>,
+  names: [Name],
+  by_number: [List<Int>],
+  invalid: InvalidChoice<Int>,
+) {
+  require is_numbering(rankings, names, by_number) and rules.has_mistake(by_number, invalid)
+  claim 0 <= invalid.choice < names.size
+    and rankings[names[invalid.member]].count_of(names[invalid.choice])
+      == by_number[invalid.member].count_of(invalid.choice)
+
+  counts_alike(rankings[names[invalid.member]], names, by_number[invalid.member], invalid.choice)
+}
+
 // `name` is the name of this number, or they're both none.
 spec fn is_name_of<Name: Key + Owned>(name: Name?, names: [Name], number: Int?) -> Bool {
   if number is some(member) {

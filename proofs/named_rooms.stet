@@ -1,0 +1,202 @@
+// Why the rules of the room list and the check carry over from numbers to names.
+
+part of named
+
+spec fn are_twos_of<Name: Key + Owned>(
+  listed: [(Name, Name)],
+  names: [Name],
+  twos: [(Int, Int)],
+) -> Bool {
+  listed.size == twos.size and every at, two in twos {
+    0 <= two.0 < names.size
+      and 0 <= two.1 < names.size
+      and listed[at].0 == names[two.0]
+      and listed[at].1 == names[two.1]
+  }
+}
+
+// `number` is this member's, or is nobody's if the name is a stranger's.
+spec fn stands_for<Name: Key + Owned>(number: Int, names: [Name], name: Name) -> Bool {
+  if 0 <= number < names.size { names[number] == name } else { not names.has(name) }
+}
+
+spec fn stand_for<Name: Key + Owned>(
+  twos: [(Int, Int)],
+  names: [Name],
+  pairs: [(Name, Name)],
+) -> Bool {
+  twos.size == pairs.size and every at, two in twos {
+    stands_for(two.0, names, pairs[at].0) and stands_for(two.1, names, pairs[at].1)
+  }
+}
+
+proof fn accepts_alike<Name: Key + Owned>(
+  rankings: Map<Name, List<Name>>,
+  names: [Name],
+  by_number: [List<Int>],
+  two: (Int, Int),
+  pair: (Name, Name),
+) {
+  require is_numbering(rankings, names, by_number)
+  require stands_for(two.0, names, pair.0) and stands_for(two.1, names, pair.1)
+  claim accept_each_other(rankings, pair.0, pair.1)
+    == rules.accept_each_other(by_number, two.0, two.1)
+}
+
+proof fn allowed_alike<Name: Key + Owned>(
+  rankings: Map<Name, List<Name>>,
+  names: [Name],
+  by_number: [List<Int>],
+  twos: [(Int, Int)],
+  pairs: [(Name, Name)],
+) {
+  require is_numbering(rankings, names, by_number) and stand_for(twos, names, pairs)
+  claim are_allowed(rankings, pairs) == rules.are_allowed(by_number, twos)
+
+  prove every at, two in twos {
+    accept_each_other(rankings, pairs[at].0, pairs[at].1)
+      == rules.accept_each_other(by_number, two.0, two.1)
+  } by {
+    accepts_alike(rankings, names, by_number, two, pairs[at])
+  }
+}
+
+proof fn named_pairs_are_whole<Name: Key + Owned>(
+  rankings: Map<Name, List<Name>>,
+  names: [Name],
+  by_number: [List<Int>],
+  found: Pairing<Name>,
+  partners: [Int?],
+) {
+  require is_numbering(rankings, names, by_number) and rules.is_pairing(by_number, partners)
+  require are_mutual(partners) and has_pairs(found.pairs, names, partners)
+  require has_listed(found.pairs, found.unpaired, names, partners, [], names.size)
+  claim are_pairs_of(found.pairs, names, partners)
+  claim is_pairing(rankings, found.pairs) and lists_everyone_once(rankings, found, [])
+
+  partners_are_found(found.pairs, names, partners)
+  everyone_is_listed(rankings, names, by_number, found, partners, [], [])
+}
+
+proof fn named_switches_are_exact<Name: Key + Owned>(
+  rankings: Map<Name, List<Name>>,
+  names: [Name],
+  by_number: [List<Int>],
+  pairs: [(Name, Name)],
+  partners: [Int?],
+  listed: [(Name, Name)],
+  switches: [(Int, Int)],
+) {
+  require is_numbering(rankings, names, by_number) and rules.is_well_formed(by_number)
+  require are_pairs_of(pairs, names, partners) and are_twos_of(listed, names, switches)
+  require rules.are_the_switches(by_number, partners, switches)
+  claim are_the_switches(rankings, pairs, listed)
+
+  prove every one in 0..names.size {
+    every other in 0..names.size {
+      is_switch(rankings, pairs, names[one], names[other])
+        == rules.is_switch(by_number, partners, one, other)
+    }
+  } by {
+    switches_alike(
+      rankings,
+      names,
+      by_number,
+      one,
+      partners[one],
+      partner_in(pairs, names[one]),
+      other,
+    )
+    switches_alike(
+      rankings,
+      names,
+      by_number,
+      other,
+      partners[other],
+      partner_in(pairs, names[other]),
+      one,
+    )
+  }
+}
+
+proof fn named_twos_are_sorted<Name: Key + Owned>(
+  names: [Name],
+  listed: [(Name, Name)],
+  twos: [(Int, Int)],
+) {
+  require names.all_distinct(name => name)
+    and are_twos_of(listed, names, twos)
+    and rules.are_sorted(twos)
+  claim are_sorted(names, listed)
+}
+
+proof fn named_partners_are_kept<Name: Key + Owned>(
+  names: [Name],
+  found: [(Name, Name)],
+  partners: [Int?],
+  twos: [(Int, Int)],
+  pairs: [(Name, Name)],
+) {
+  require are_mutual(partners) and has_pairs(found, names, partners)
+  require stand_for(twos, names, pairs) and rules.has_just(partners, twos)
+  claim are_same_pairs(found, pairs)
+}
+
+proof fn no_two_names_are_alone<Name: Key + Owned>(
+  rankings: Map<Name, List<Name>>,
+  names: [Name],
+  by_number: [List<Int>],
+  pairs: [(Name, Name)],
+  partners: [Int?],
+) {
+  require is_numbering(rankings, names, by_number) and are_pairs_of(pairs, names, partners)
+  require rules.leaves_no_two_alone(by_number, partners)
+  claim leaves_no_two_alone(rankings, pairs)
+
+  prove every one in 0..names.size {
+    every other in 0..names.size {
+      accept_each_other(rankings, names[one], names[other])
+        == rules.accept_each_other(by_number, one, other)
+    }
+  } by {
+    accepts_alike(rankings, names, by_number, (one, other), (names[one], names[other]))
+  }
+}
+
+proof fn names_step_out<Name: Key + Owned>(
+  names: [Name],
+  listed: [List<Name>],
+  circles: [List<Int>],
+  out_names: [Name],
+  out: [Int],
+) {
+  require are_circles_of(listed, names, circles) and are_names_of(out_names, names, out)
+  require out.size == circles.size and every at, circle in circles { circle.has(out[at]) }
+  claim every at, circle in listed { circle.has(out_names[at]) }
+}
+
+proof fn named_switches_include<Name: Key + Owned>(
+  names: [Name],
+  listed: [(Name, Name)],
+  switches: [(Int, Int)],
+  out_names: [Name],
+  out: [Int],
+) {
+  require are_twos_of(listed, names, switches) and are_names_of(out_names, names, out)
+  require every two in switches { out.has(two.0) or out.has(two.1) }
+  claim every two in listed { out_names.has(two.0) or out_names.has(two.1) }
+}
+
+proof fn none_is_stable_by_name<Name: Key + Owned>(
+  rankings: Map<Name, List<Name>>,
+  names: [Name],
+  by_number: [List<Int>],
+) {
+  require is_numbering(rankings, names, by_number) and names.size <= 1 << 48
+  require every partners: Partners { not rules.is_stable(by_number, partners, []) }
+  claim every pairs: List<(Name, Name)> { not is_stable(rankings, pairs, []) }
+
+  prove every pairs: List<(Name, Name)> { not is_stable(rankings, pairs, []) } by {
+    if is_stable(rankings, pairs, []) { no_fewer_by_name(rankings, names, by_number, pairs, [], 1) }
+  }
+}
