@@ -11,24 +11,29 @@ cd "$program"
 stet new . tool empty > /dev/null
 stet add "$package" local/roommates > /dev/null
 
-# Prints a `pair_up` that only calls module $1's, but makes all the same claims with just its public
-# imports. They're copied from the source, so a new claim is covered too. $2 lists the module's own
-# types that they name.
+# Prints a copy of each of module $1's calls that only makes that call, but has all the same claims
+# with just its public imports. They're copied from the source, so a new claim is covered too. $2
+# lists the module's own types that they name.
 restated() {
   echo "import local/roommates/$1 { $2 }"
-  awk '
+  awk -v module="$1" '
     /^import / { is_copied = $2 !~ /^\.\/.*\//; sub(/\.\//, "local/roommates/") }
-    /^pub fn pair_up/ { is_copied = in_function = 1 }
+    /^pub fn / { is_copied = in_function = 1; name = $3; sub(/[<(].*/, "", name) }
     /^$/ && !in_function { is_copied = 0 }
-    in_function && /^  [a-z]/ && $1 != "claim" { exit }
-    is_copied { print; if ($1 == "claim") claims++ }
+    in_function && /^  [a-z]/ && $1 != "claim" && $1 !~ /:$/ {
+      arguments = name == "check_pairs" ? "rankings, pairs" : "rankings"
+      printf "  %s.%s(%s)\n}\n", module, name, arguments
+      is_copied = in_function = 0
+    }
+    is_copied { sub(/ pair_up\(rankings\) /, " " module ".pair_up(rankings) "); print }
+    is_copied && $1 == "claim" { claims++ }
     END { exit claims == 0 }
   ' "$package/$1.stet"
-  printf '  %s.pair_up(rankings)\n}\n' "$1"
 }
 
-restated roommates 'InvalidChoice, Outcome, Partners' > src/by_number.stet
-restated named Outcome > src/by_name.stet
+restated roommates 'CheckedList, InvalidChoice, InvalidPair, Outcome, Partners, RoomList' \
+  > src/by_number.stet
+restated named 'CheckedList, Outcome, Pairing, RoomList' > src/by_name.stet
 
 cat > src/main.stet <<'STET'
 import ./by_name
@@ -64,7 +69,13 @@ type Guest = student(Int) | visitor(Text)
 fn main() {
   _ = rooms(Map())
   _ = by_number.pair_up([]) catch _ {}
-  _ = by_name.pair_up(Map<Guest, List<Guest>>()) catch _ {}
+  _ = by_number.room_list([]) catch _ {}
+  _ = by_number.check_pairs([], []) catch _ {}
+
+  guests = Map<Guest, List<Guest>>()
+  _ = by_name.pair_up(guests) catch _ {}
+  _ = by_name.room_list(guests) catch _ {}
+  _ = by_name.check_pairs(guests, []) catch _ {}
 }
 STET
 
