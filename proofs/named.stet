@@ -56,8 +56,6 @@ proof fn mistakes_alike<Name: Key + Owned>(
   claim 0 <= invalid.choice < names.size
     and rankings[names[invalid.member]].count_of(names[invalid.choice])
       == by_number[invalid.member].count_of(invalid.choice)
-
-  counts_alike(rankings[names[invalid.member]], names, by_number[invalid.member], invalid.choice)
 }
 
 // `name` is the name of this number, or they're both none.

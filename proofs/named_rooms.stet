@@ -52,13 +52,6 @@ proof fn allowed_alike<Name: Key + Owned>(
 ) {
   require is_numbering(rankings, names, by_number) and stand_for(twos, names, pairs)
   claim are_allowed(rankings, pairs) == rules.are_allowed(by_number, twos)
-
-  prove every at, two in twos {
-    accept_each_other(rankings, pairs[at].0, pairs[at].1)
-      == rules.accept_each_other(by_number, two.0, two.1)
-  } by {
-    accepts_alike(rankings, names, by_number, two, pairs[at])
-  }
 }
 
 proof fn named_pairs_are_whole<Name: Key + Owned>(
@@ -75,7 +68,6 @@ proof fn named_pairs_are_whole<Name: Key + Owned>(
   claim is_pairing(rankings, found.pairs) and lists_everyone_once(rankings, found, [])
 
   partners_are_found(found.pairs, names, partners)
-  everyone_is_listed(rankings, names, by_number, found, partners, [], [])
 }
 
 proof fn named_switches_are_exact<Name: Key + Owned>(
@@ -152,15 +144,6 @@ proof fn no_two_names_are_alone<Name: Key + Owned>(
   require is_numbering(rankings, names, by_number) and are_pairs_of(pairs, names, partners)
   require rules.leaves_no_two_alone(by_number, partners)
   claim leaves_no_two_alone(rankings, pairs)
-
-  prove every one in 0..names.size {
-    every other in 0..names.size {
-      accept_each_other(rankings, names[one], names[other])
-        == rules.accept_each_other(by_number, one, other)
-    }
-  } by {
-    accepts_alike(rankings, names, by_number, (one, other), (names[one], names[other]))
-  }
 }
 
 proof fn names_step_out<Name: Key + Owned>(

@@ -13,7 +13,6 @@ pub fn partners_in(rankings: [List<Int>], pairs: [(Int, Int)]) -> List<Int?>
 
   var partners = List<Int?>.filled(rankings.size, none)
   for at, pair in pairs {
-    invariant are_allowed(rankings, pairs[..at])
     invariant is_pairing(rankings, partners) and has_just(partners, pairs[..at])
 
     (one, other) = pair

@@ -48,10 +48,10 @@ pub fn house(rankings: [List<Int>], choices: [List<Choice>], impasse: Impasse) -
   prove are_offers(rankings, parties, offers, rankings.size)
   take_offers(rankings, offers, parties, edit partners)
   spec taken = partners
-  prove takes_one_each(rankings, parties, impasse.fallback, taken)
   stepped_out = step_out_of_each(impasse.circles, edit partners)
   housing = Housing { partners, stepped_out }
 
+  // The rules follow from what each stage leaves.
   proof housing_is_pairing(rankings, impasse, parties, taken, housing)
   proof no_two_are_alone(rankings, impasse, parties, taken, housing)
   prove every one in 0..rankings.size {
@@ -80,9 +80,7 @@ fn parties_of(circles: [List<Int>], fallback: [Int?]) -> List<Int?> {
     if fallback[member] is none { some(member) } else { none }
   })
 
-  for at, circle in circles {
-    invariant are_parties_of(parties, circles[..at], fallback)
-
+  for circle in circles {
     spec was = parties
     for done, member in circle {
       invariant parties.size == was.size and every other, party in parties {
@@ -108,8 +106,6 @@ fn offers_among(rankings: [List<Int>], choices: [List<Choice>], parties: [Int?])
 
   var offers = List<Offer>()
   for later, row in choices {
-    invariant are_offers(rankings, parties, offers, later)
-
     own = parties[later] else continue
     for rank, choice in row {
       invariant are_offers(rankings, parties, offers, later)
@@ -155,9 +151,12 @@ fn take_offers(rankings: [List<Int>], offers: [Offer], parties: [Int?], edit par
 
   var has_taken = List.filled(parties.size, false)
   for at, offer in offers {
+    // No party has taken two offers, and `has_taken` says which have taken one.
     invariant takes_one_each(rankings, parties, old partners, partners)
     invariant has_taken.size == parties.size
       and every party, is_taken in has_taken { is_taken == is_served(parties, partners, party) }
+
+    // Each offer so far was either taken, or refused because one of its parties had another.
     invariant every done in offers[..at] {
       has_taken[parties[done.earlier] else 0] or has_taken[parties[done.later] else 0]
     }
@@ -172,6 +171,7 @@ fn take_offers(rankings: [List<Int>], offers: [Offer], parties: [Int?], edit par
   }
 }
 
+// Returns who stepped out of each circle.
 fn step_out_of_each(circles: [List<Int>], edit partners: [Int?]) -> List<Int> {
   proved require are_apart(circles) and every circle in circles {
     circle.size % 2 == 1
@@ -186,7 +186,6 @@ fn step_out_of_each(circles: [List<Int>], edit partners: [Int?]) -> List<Int> {
   for at, circle in circles {
     invariant have_stepped_out(circles[..at], stepped_out, old partners, partners)
 
-    prove every member in circle { partners[member] == (old partners)[member] }
     stepped_out.push(step_out(circle, edit partners))
   }
 
@@ -206,7 +205,6 @@ fn step_out(circle: [Int], edit partners: [Int?]) -> Int {
 
   at = circle.find_where(member => partners[member] is not none) else circle.size - 1
   rest = circle[at + 1..] + circle[..at]
-  proof rest_are_neighbors(circle, at, rest)
   pair_off(rest, edit partners)
   prove every place, member in rest {
     partner = rest[if place % 2 == 0 { place + 1 } else { place - 1 }]

@@ -1,9 +1,7 @@
 // Finds the switches in a pairing: the twos who would both rather have each other.
 
 import ../irving/group { Choice, is_index_of }
-import ../rules {
-  are_sorted, are_the_switches, is_pairing, is_switch, is_well_formed, rank_in, would_switch,
-}
+import ../rules { are_sorted, are_the_switches, is_switch, is_well_formed, rank_in }
 
 // Returns each switch once, with its lower-numbered member first, and sorted.
 pub fn among(rankings: [List<Int>], choices: [List<Choice>], partners: [Int?]) -> List<(Int, Int)> {
@@ -19,6 +17,7 @@ pub fn among(rankings: [List<Int>], choices: [List<Choice>], partners: [Int?]) -
   switches
 }
 
+// Each switch is found once, in its later member's ranking.
 fn by_later_member(
   rankings: [List<Int>],
   choices: [List<Choice>],
@@ -29,35 +28,24 @@ fn by_later_member(
   claim are_the_switches(rankings, partners, result) and are_by_later_member(result)
   claim never panics
 
-  // A member would switch to anyone whom they rank above this.
+  // A member would switch to anyone whom they rank above this. Nobody ranks themself, so for
+  // someone who's alone it's past the end.
   held = List.filled_by(rankings.size, member => {
     rankings[member].find(partners[member] else member) else rankings[member].size
   })
 
-  prove every member, ranking in rankings {
-    held[member] == rank_in(ranking, partners[member] else member)
-  }
-
   var switches = List<(Int, Int)>()
   for later, row in choices {
-    invariant are_by_later_member(switches)
-    invariant every two in switches {
-      two.1 < later and is_switch(rankings, partners, two.0, two.1)
-    }
-
-    invariant every other in 0..later {
-      every one in 0..other {
-        if is_switch(rankings, partners, one, other) { switches.has((one, other)) }
-      }
-    }
-
     for rank in 0..held[later] {
+      // Each switch is real, and none is listed twice.
       invariant are_by_later_member(switches)
       invariant every two in switches {
         two.1 <= later and is_switch(rankings, partners, two.0, two.1)
       }
 
       invariant every two in switches { two.1 < later or rank_in(rankings[later], two.0) < rank }
+
+      // None has been missed, either of a member before this one or of this one's choices so far.
       invariant every other in 0..later {
         every one in 0..other {
           if is_switch(rankings, partners, one, other) { switches.has((one, other)) }
@@ -71,9 +59,6 @@ fn by_later_member(
       }
 
       choice = row[rank]
-      prove rank_in(rankings[later], choice.member) == rank
-      prove is_switch(rankings, partners, choice.member, later)
-        == (choice.rank_back < held[choice.member])
       if choice.member < later and choice.rank_back < held[choice.member] {
         switches.push((choice.member, later))
       }

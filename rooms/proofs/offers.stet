@@ -110,16 +110,6 @@ spec fn has_stepped_out(circle: [Int], out: Int, was: [Int?], now: [Int?]) -> Bo
   }
 }
 
-// Those of a circle from just after `at`, around to just before it.
-proof fn rest_are_neighbors(circle: [Int], at: Int, rest: [Int]) {
-  require 0 <= at < circle.size and circle.all_distinct(member => member)
-  require rest == circle[at + 1..] + circle[..at]
-  claim rest.all_distinct(member => member)
-  claim every member in rest { circle.has(member) and member != circle[at] }
-  claim every member in circle { member == circle[at] or rest.has(member) }
-  claim every place in 1..rest.size { one_before(circle, rest[place]) == rest[place - 1] }
-}
-
 proof fn parties_are_circles(rankings: [List<Int>], impasse: Impasse, parties: [Int?]) {
   require is_impasse_of(rankings, impasse)
     and are_parties_of(parties, impasse.circles, impasse.fallback)
@@ -182,7 +172,6 @@ proof fn housing_is_pairing(
   require is_housed(rankings, impasse, parties, taken, housing)
   claim is_pairing(rankings, housing.partners)
 
-  prove every member, entry in taken { entry is none or housing.partners[member] == entry }
   prove every at, circle in impasse.circles {
     every member in circle {
       if member != housing.stepped_out[at] and housing.partners[member] is some(partner) {
@@ -210,14 +199,6 @@ proof fn no_two_are_alone(
   prove every member, entry in housing.partners {
     if entry is none {
       parties[member] is not none and not is_served(parties, taken, parties[member])
-    }
-  }
-
-  prove every one in 0..parties.size {
-    every other in 0..parties.size {
-      if one != other and housing.partners[one] is none and housing.partners[other] is none {
-        parties[one] != parties[other]
-      }
     }
   }
 }
