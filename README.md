@@ -1,5 +1,5 @@
 # roommates
-Pairs the members of one group, such as roommates or study partners, by their rankings of one another. A pairing is *stable* if no two members would both rather have each other than what they got. This package finds one with Irving's algorithm. Some groups have none, and then it returns the odd circles of members who chase one another, and a fallback that leaves out one member of each.
+Pairs the members of one group, such as roommates or study partners, by their rankings of one another. A pairing is *stable* if no two members would both rather have each other than what they got. This package finds one with Irving's algorithm. Some groups have none, and then it returns the odd circles of members who chase one another, and a fallback that leaves out one member of each. For an office that has to house people anyway, it also makes a final room list, and checks one that staff have edited.
 
 Add it to a Stet program with `stet add PATH/TO/THIS/FOLDER local/roommates`.
 
@@ -40,17 +40,65 @@ expect roommates.pair_up([[1, 2], [2, 0], [0, 1]])
   == :impossible(roommates.Impasse { circles: [[0, 1, 2]], left_out: [2], fallback: [1, 0, none] })
 ```
 
+## A room list, and a check of edits
+`room_list` finds partners for those whom the fallback leaves out, where it can. `check_pairs` takes a list of pairs that staff have edited, and changes nobody's partner. Both give the *switches*, which are the twos who would both rather have each other than what they got. With the rankings of Ann, Bo, Cy and Di from above:
+
+```stet
+list = named.room_list(rankings)
+Console.print("Pairs: {list.pairs}. Alone: {list.alone}.")  // Ann with Di, and Bo with Cy.
+Console.print("{list.stepped_out} stepped out of {list.circles}.")  // Ann stepped out.
+Console.print("Switches: {list.switches}.")  // Ann and Cy.
+
+edited: List<(Text, Text)> = [("Di", "Bo"), ("Cy", "Ann")]
+checked = named.check_pairs(rankings, edited) catch roommates.InvalidPair(invalid) {
+  Console.print("Please mend pair {invalid.at + 1}: {invalid}.")
+  return
+}
+
+Console.print("Pairs: {checked.pairs}. Alone: {checked.alone}.")  // Ann with Cy, and Bo with Di.
+Console.print("Switches: {checked.switches}.")  // Ann and Bo.
+```
+
+That needs `import local/roommates` too, for `InvalidPair`. By number, both answers have each member's partner, or none for those who are alone.
+
+```stet
+const four: List<List<Int>> = [[1, 2, 3], [2, 0, 3], [0, 1, 3], [0, 1]]
+
+expect roommates.room_list(four) == roommates.RoomList {
+  partners: [3, 2, 1, 0],
+  circles: [[0, 1, 2]],
+  stepped_out: [0],
+  switches: [(0, 2)],
+}
+
+expect roommates.check_pairs(four, [(3, 1), (2, 0)])
+  == roommates.CheckedList { partners: [2, 3, 0, 1], switches: [(0, 1)] }
+```
+
+If a stable pairing exists, the room list is `pair_up`'s. Otherwise:
+- The fallback's pairs outside the circles stay.
+- An *offer* is two members who accept each other. Each is in a circle or unpaired in the fallback, and they aren't in the same circle. Its cost is the sum of their places in each other's rankings, as given, counting from 1.
+- Offers are considered cheapest first. A tie goes to the one whose earlier member comes first in the group, and then likewise by its other member. An offer becomes a pair, unless either member, or anyone in either's circle, has already taken one.
+- One member *steps out* of each circle: the one who took an offer, or else its last, who stays alone. The others pair off with their neighbors, starting just after that member.
+
+**A room list isn't stable when it has circles.** It also needn't house the most people possible, or have the fewest switches.
+
+The check takes pairs in any order, either way round, and they may leave anyone alone. It refuses a mistake in the rankings first. Then it fails with a `roommates.InvalidPair` if the list has a stranger (`:not_a_member`), someone paired with themself (`:themself`), someone in two pairs or a repeated pair (`:in_two_pairs`), or partners who don't both accept each other (`:not_accepted`). That has the pair at fault, and its position in the list, counting from 0.
+
+In both answers, each pair and each switch appears once, with its earlier member first, sorted by that member and then the other. Those who are alone are in the group's order.
+
 ## What to expect
 - A ranking can be short or empty, and the group can be of any size. Two members are only paired if each ranks the other, so even a stable pairing may leave some alone.
 - A ranking that has a stranger, its own member or a repeat makes the call fail with a `roommates.InvalidChoice`, which says whose ranking it is and what's wrong.
-- A circle starts with whichever of its members comes first in the rankings. Each member prefers the next to the one before, and the last is the one who's left out.
-- Someone who's left out gets no partner, even if they and another member who has none would accept each other.
+- A circle starts with whichever of its members comes first in the rankings. Each member prefers the next to the one before, and the last is the one whom `pair_up` leaves out.
+- Someone whom `pair_up` leaves out gets no partner, even if they and another member who has none would accept each other.
 - The same rankings, in the same order, always get the same answer. If several pairings are stable, it's one of them, and not necessarily the fairest.
-- Time and memory grow in proportion to the number of members and choices. 3,000 numbered members who all rank one another take under a second, as do 500,000 who rank about eight each. With short Text names, each takes under two.
+- Time and memory grow in proportion to the number of members, choices and pairs given. In `pair_up`, 3,000 numbered members who all rank one another take under a second, as do 500,000 who rank about eight each. With short Text names, each takes under two. A room list or a check may take twice those limits.
 
 ## What's proved
-These hold for every call of `roommates.pair_up` and of `named.pair_up`. They're proved of the algorithm itself, with no check of its answer at run time. The claims are at the top of those two functions, and their terms are in rules.stet and named_rules.stet.
+These hold for every call, by number and by name. They're proved of the algorithm itself, with no check of its answer at run time. The claims are at the top of each function, and their terms are in rules.stet and named_rules.stet.
 
+Of `pair_up`:
 - Partners always find each other acceptable, and nobody has two.
 - Everyone is accounted for. By number, each member has one entry. By name, each is in the pairs, the unpaired or the left out exactly once, and no other name is.
 - In a stable pairing, no two members both prefer each other to their result.
@@ -61,6 +109,17 @@ These hold for every call of `roommates.pair_up` and of `named.pair_up`. They're
 - Each circle starts with its member who comes first in the rankings. The circles, the named pairs and the unpaired all follow that order too.
 - Well-formed rankings always get an answer. Any others are refused, for a mistake that they really have. The call always ends, and never panics unless memory runs out.
 
+Of `room_list` and `check_pairs`:
+- Partners always find each other acceptable, and nobody has two. Each member is either in a pair or alone, exactly once.
+- The switches are exactly the twos who would both rather have each other. None is missed, invented or repeated.
+- The pairs, the switches and those who are alone follow the group's order.
+- In a room list, no two who accept each other are both alone.
+- Every switch in a room list includes someone who stepped out, and that's one member of each circle.
+- A room list only has circles if no stable pairing exists. They're odd, and nobody is in two.
+- By number, a room list is `pair_up`'s stable pairing, or else has its circles and keeps its pairs outside them. Everyone in a circle who doesn't step out is paired with a neighbor.
+- The check gives back just the pairs that it was given.
+- Input with no mistake always gets an answer. Any other is refused for a mistake that it really has, and a pair is only blamed if the rankings have none. The call always ends, and never panics unless memory runs out.
+
 ### Where the proofs stop
 - By name, they cover keys that are a Text, an Int, or the sample record in proved.stet. To have them for another type, put a claim on your own function that calls the package, as slow/importer.sh does.
 - A function of yours that calls the package can prove any of these claims, including `never panics` and `terminates`. But a program that says `must not panic` or `must terminate` can't be released with a call of the package, since Stet doesn't meet those lines from the package's claims.
@@ -68,9 +127,10 @@ These hold for every call of `roommates.pair_up` and of `named.pair_up`. They're
 - They don't say which of several stable pairings is returned, or which of several mistakes is reported.
 
 ## What's only tested
-- The running time, by number and by name. test/large.stet runs seven groups of up to 1.2 million members, including both of the sizes above and some that are built to be slow. It fails if a call's best of five tries takes a second by number, or two by name. A machine that's slower at a fixed job gets longer in proportion. Time that grew with the square of a group's size, or of a ranking's length, would be far over those limits.
-- Memory use. tests/memory.tests counts the bytes that a call asks for, in five shapes of group with up to 735 members. It allows 200 for each member and 50 for each choice, or 450 and 60 with short Text names.
-- That members with names get the same pairing as they would with numbers.
+- The running time, by number and by name. test/large.stet runs ten groups of up to 1.2 million members, including both of the sizes above and some that are built to be slow. It fails if a call's best of five tries takes a second by number, or two by name, or twice that for a room list or a check. A machine that's slower at a fixed job gets longer in proportion. Time that grew with the square of a group's size, or of a ranking's length, would be far over those limits.
+- Memory use. tests/memory.tests counts the bytes that a call asks for, in six shapes of group with up to 735 members. It allows 200 for each member and 50 for each choice, or 450 and 60 with short Text names. A room list or a check is allowed 400 and 150, or 900 and 160.
+- Which offers a room list takes, and so who steps out: their costs, the ties, and that a circle with no offer taken leaves its last member alone. tests/rooms.tests compares it with a slow, plain version of the rules above, for all groups of four and random groups of up to 65.
+- That members with names get the same pairing, room list and check as they would with numbers.
 - The wording of a mistake's message.
 
-As a check on the claims themselves, tests/model.tests compares the package with a search of every pairing and every set of members to leave out, for all groups of four and random groups of up to ten.
+As a check on the claims themselves, tests/model.tests compares `pair_up` with a search of every pairing and every set of members to leave out, for all groups of four and random groups of up to ten.
