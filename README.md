@@ -127,7 +127,7 @@ Of `room_list` and `check_pairs`:
 - They don't say which of several stable pairings is returned, or which of several mistakes is reported.
 
 ## What's only tested
-- The running time, by number and by name. test/large.stet runs ten groups of up to 1.2 million members, including both of the sizes above and some that are built to be slow. It fails if a call's best of five tries takes a second by number, or two by name, or twice that for a room list or a check. A machine that's slower at a fixed job gets longer in proportion. Time that grew with the square of a group's size, or of a ranking's length, would be far over those limits.
+- The running time, by number and by name. test/large.stet runs seven groups of up to 1.2 million members, including both of the sizes above and some that are built to be slow. It fails if a call's best of five tries takes a second by number, or two by name. It holds the room list and the check to twice that on four groups, and slow/office.stet does on six more. A machine that's slower at a fixed job gets longer in proportion. Time that grew with the square of a group's size, or of a ranking's length, would be far over those limits.
 - Memory use. tests/memory.tests counts the bytes that a call asks for, in six shapes of group with up to 735 members. It allows 200 for each member and 50 for each choice, or 450 and 60 with short Text names. A room list or a check is allowed 400 and 150, or 900 and 160.
 - Which offers a room list takes, and so who steps out: their costs, the ties, and that a circle with no offer taken leaves its last member alone. tests/rooms.tests compares it with a slow, plain version of the rules above, for all groups of four and random groups of up to 65.
 - That members with names get the same pairing, room list and check as they would with numbers.

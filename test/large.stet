@@ -14,15 +14,6 @@ const usual_yardstick = 200ms
 fn main() {
   _ = solved("3,000 members who rank everyone", complete(3_000))
   _ = solved("500,000 members who rank about 8", sparse(500_000, 2_000_000))
-
-  // Both of those are stable, so their room lists take no more work. These have impasses.
-  _ = solved("those 500,000, and one circle", beside_a_circle(sparse(500_000, 2_000_000)))
-  _ = solved("3,000 members in circles, with 4.5 million offers", after_circles(complete(3_000)))
-  _ = solved(
-    "500,001 members in circles, who rank about 8",
-    after_circles(sparse(500_001, 1_500_000)),
-  )
-
   _ = solved("2,000 members who all agree", unanimous(2_000))
   _ = solved("a long path that leads to many rotations", long_path(200_000))
 
@@ -36,6 +27,19 @@ fn main() {
   }
 
   _ = solved("one member who ranks 500,000, and is ranked by them all", star(500_000))
+
+  // The first two have README.md's sizes, and an impasse, which makes a room list do all its work.
+  // slow/office.stet has the other groups.
+  run_office_calls(
+    "3,000 members in circles, with 4.5 million offers",
+    after_circles(complete(3_000)),
+  )
+  run_office_calls(
+    "500,000 members who rank about 8, and a circle",
+    beside_a_circle(sparse(500_000, 2_000_000)),
+  )
+  run_office_calls("300,000 circles of 3", circles(300_000, 3))
+  run_office_calls("one member who ranks 500,000", star(500_000))
 }
 
 // Times a fixed job that shares no code with the package, but jumps around in memory as it does.
@@ -82,12 +86,13 @@ fn solved(title: Str, rankings: [List<Int>]) -> Outcome {
   })
 
   if named_outcome != outcome_by_name(outcome) { panic("the answer by name is different") }
-  run_office_calls(rankings, by_name)
   outcome
 }
 
 // Makes a room list, and checks its pairs. Then it checks no pairs, which has the most switches.
-fn run_office_calls(rankings: [List<Int>], by_name: Map<Text, List<Text>>) {
+pub fn run_office_calls(title: Str, rankings: [List<Int>]) {
+  Console.print("{title}:")
+  by_name = with_names(rankings)
   list = timed("  room list", 2 * limit_by_number, () => {
     roommates.room_list(rankings) catch invalid { panic("{invalid}") }
   })
@@ -233,14 +238,14 @@ fn check_stable(rankings: [List<Int>], partners: Partners, left_out: Set<Int>) {
   }
 }
 
-fn unanimous(size: Int) -> List<List<Int>> {
+pub fn unanimous(size: Int) -> List<List<Int>> {
   everyone = List.filled_by(size, member => member)
   everyone.map(member => everyone.filter(other => other != member))
 }
 
-fn complete(size: Int) -> List<List<Int>> { shuffled(unanimous(size)) }
+pub fn complete(size: Int) -> List<List<Int>> { shuffled(unanimous(size)) }
 
-fn sparse(size: Int, friendships: Int) -> List<List<Int>> {
+pub fn sparse(size: Int, friendships: Int) -> List<List<Int>> {
   var rng = random.new(1), rankings = List.filled(size, List<Int>())
   for _ in 0..friendships {
     (one, other) = (rng.below(size), rng.below(size))
@@ -265,7 +270,7 @@ fn star(size: Int) -> List<List<Int>> {
   rankings
 }
 
-fn circles(count: Int, size: Int) -> List<List<Int>> {
+pub fn circles(count: Int, size: Int) -> List<List<Int>> {
   List.filled_by(count * size, member => {
     start = member - member % size
     [start + (member + 1) % size, start + (member + size - 1) % size]
@@ -279,7 +284,7 @@ fn beside_a_circle(take rankings: List<List<Int>>) -> List<List<Int>> {
 }
 
 // Puts everyone in a circle of three, so that all their other choices can only be offers.
-fn after_circles(rankings: [List<Int>]) -> List<List<Int>> {
+pub fn after_circles(rankings: [List<Int>]) -> List<List<Int>> {
   var result = circles(rankings.size / 3, 3)
   for member, ranking in rankings {
     result[member].append(ranking.filter(other => other / 3 != member / 3))
@@ -290,7 +295,7 @@ fn after_circles(rankings: [List<Int>]) -> List<List<Int>> {
 
 // The first 2 * size members are an even circle, which makes a path of `size` members. The last of
 // those also ranks one member in each of `size` circles of four, so the path leads to each in turn.
-fn long_path(size: Int) -> List<List<Int>> {
+pub fn long_path(size: Int) -> List<List<Int>> {
   var rankings = List<List<Int>>()
   for member in 0..size { rankings.push([size + member, size + (member + 1) % size]) }
   for member in 0..size { rankings.push([(member + size - 1) % size, member]) }

@@ -1,0 +1,18 @@
+// Times the room list and the check on the large groups that test/large.stet has no time for. Build
+// it with `stet build slow/office.stet -o tmp/office`, since `stet run` doesn't optimize.
+
+import ../test/large {
+  after_circles, circles, complete, long_path, run_office_calls, sparse, unanimous,
+}
+
+fn main() {
+  run_office_calls("3,000 members who rank everyone", complete(3_000))
+  run_office_calls("500,000 members who rank about 8", sparse(500_000, 2_000_000))
+  run_office_calls(
+    "500,001 members in circles, who rank about 8",
+    after_circles(sparse(500_001, 1_500_000)),
+  )
+  run_office_calls("2,000 members who all agree", unanimous(2_000))
+  run_office_calls("a long path that leads to many rotations", long_path(200_000))
+  run_office_calls("one circle of 1,000,001", circles(1, 1_000_001))
+}
