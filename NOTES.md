@@ -1,7 +1,11 @@
 # Notes
 
 ## Open questions
-None.
+- Should two volunteers who accept each other both get single rooms? The volunteers' ticket only
+  considers offers with a side in need, which could leave both alone, against rule 10. It doesn't
+  name that rule, so the rule stands: those two are paired, after every other offer. For example,
+  take Ann: Bo, Cy, Di. Bo: Cy, Ann, Di. Cy: Ann, Bo, Di. Di: Ann, Bo. With Ann and Di as the
+  volunteers, Ann–Di is a pair. With Cy and Di, both are alone, since Di doesn't accept Cy.
 
 ## Rules that must always hold
 Of every call:
@@ -9,7 +13,8 @@ Of every call:
 2. I have at most one partner, and I'm my partner's partner.
 3. Well-formed input always gets an answer, and a mistake in it is reported and never guessed at.
 4. Every rule holds by name too, where I'm listed exactly once: in a pair, alone or left out.
-5. A call's time and memory are in proportion to the number of members, choices and pairs given.
+5. A call's time and memory are in proportion to the number of members, choices, pairs and
+   volunteers given.
 
 Of `pair_up`:
 
@@ -19,12 +24,18 @@ Of `pair_up`:
 8. The fallback leaves out exactly one member of each circle, and is stable among everyone else.
 9. I'm never left out needlessly: the rest couldn't be stable with fewer of us left out.
 
-Of `room_list` and `check_pairs`:
+Of a room list, with or without volunteers, and of `check_pairs`:
 
 10. In a room list, no two of us who accept each other are both alone.
 11. The switches are exactly the twos who would both rather have each other than what they got.
 12. Every switch in a room list includes someone who stepped out of a circle.
 13. The check changes nobody's partner.
+
+Of volunteers:
+
+14. If I didn't volunteer and someone in my circle did, I have a partner.
+15. Volunteers never change the circles, or split a pair of the fallback that's outside them.
+16. With no volunteers, the room list is just `room_list`'s.
 
 ## Other rules
 - Having any acceptable partner is better than having none.
@@ -33,5 +44,5 @@ Of `room_list` and `check_pairs`:
 - It's a mistake to rank yourself, a stranger, or the same member twice.
 - Only one mistake is reported. In the rankings it's the first, except that by name a stranger comes
   before any other. In a list of pairs it's the first pair at fault, which for someone in two pairs
-  is the second of those.
+  is the second of those. Among volunteers it's the first stranger.
 - Names are compared exactly, so "bo" and "Bo " are strangers in a group that has "Bo".
