@@ -50,6 +50,15 @@ InvalidPair<Member: Owned + Shown> is Shown {
   }
 }
 
+// A volunteer who isn't in the group. `at` is their position in the list of volunteers.
+pub data InvalidVolunteer<Member: Owned> { at: Int, volunteer: Member }
+
+InvalidVolunteer<Member: Owned + Shown> is Shown {
+  fn text(self) -> Text {
+    "{@volunteer} can't volunteer, since they aren't in the group"
+  }
+}
+
 // Has each member's partner at that member's number, or none if they have no partner.
 pub type Partners = List<Int?>
 
@@ -200,11 +209,26 @@ pub fn room_list(rankings: [List<Int>]) -> RoomList fails InvalidChoice<Int> {
     }
   }
 
-  match pair_up(rankings) {
+  room_list_with_volunteers(rankings, []) catch InvalidVolunteer(_) {
+    panic("there are no volunteers to refuse")
+  }
+}
+
+// Makes a room list that spares those who mind being alone. `volunteers` are those who don't, in
+// the order that they came forward. It's a call of its own so that `room_list` only fails in one
+// way, which its callers' `catch` blocks rely on.
+pub fn room_list_with_volunteers(rankings: [List<Int>], volunteers: [Int]) -> RoomList
+    fails InvalidChoice<Int> | InvalidVolunteer<Int> {
+  outcome = pair_up(rankings)
+  for at, volunteer in volunteers {
+    if not 0 <= volunteer < rankings.size { fail InvalidVolunteer { at, volunteer } }
+  }
+
+  match outcome {
     :stable(partners) => RoomList { partners, circles: [], stepped_out: [], switches: [] }
     :impossible(impasse) => {
       choices = group.choices_of(rankings)
-      housing = offers.house(rankings, choices, impasse)
+      housing = offers.house(rankings, choices, impasse, volunteers)
       RoomList {
         switches: switches.among(rankings, choices, housing.partners),
         partners: housing.partners,

@@ -118,6 +118,79 @@ test "the room list refuses a mistake in the rankings" {
   }
 }
 
+const ring: List<List<Int>> = [[1, 2], [2, 0], [0, 1]]
+const stable_three: List<List<Int>> = [[1, 2], [0, 2], [0, 1]]
+
+test "a circle's volunteer stays alone, in place of its last member" {
+  expect room_list_with_volunteers(ring, []) == RoomList {
+    partners: [1, 0, none],
+    circles: [[0, 1, 2]],
+    stepped_out: [2],
+    switches: [(1, 2)],
+  }
+
+  expect room_list_with_volunteers(ring, [1]) == RoomList {
+    partners: [2, none, 0],
+    circles: [[0, 1, 2]],
+    stepped_out: [1],
+    switches: [(0, 1)],
+  }
+}
+
+test "of several volunteers it's the first, and a repeat counts at its first place" {
+  expect room_list_with_volunteers(ring, [1, 0, 1]) == room_list_with_volunteers(ring, [1])
+  expect room_list_with_volunteers(ring, [0, 1]) == RoomList {
+    partners: [none, 2, 1],
+    circles: [[0, 1, 2]],
+    stepped_out: [0],
+    switches: [(0, 2)],
+  }
+}
+
+test "a circle pairs off from just after its volunteer" {
+  expect room_list_with_volunteers([[1, 4], [2, 0], [3, 1], [4, 2], [0, 3]], [3, 1]) == RoomList {
+    partners: [4, 2, 1, none, 0],
+    circles: [[0, 1, 2, 3, 4]],
+    stepped_out: [3],
+    switches: [(2, 3)],
+  }
+}
+
+test "a volunteer doesn't change a stable pairing" {
+  expect room_list_with_volunteers(stable_three, [0])
+    == RoomList { partners: [1, 0, none], circles: [], stepped_out: [], switches: [] }
+}
+
+test "a volunteer who's a stranger is refused, after any mistake in the rankings" {
+  rankings = each(ring, stable_three)
+  volunteer = each(-1, 3, Int.min_value(), Int.max_value())
+  expect room_list_with_volunteers(rankings, [volunteer]) fails InvalidVolunteer {
+    at: 0,
+    volunteer,
+  }
+
+  expect room_list_with_volunteers(rankings, [1, volunteer, 7]) fails InvalidVolunteer {
+    at: 1,
+    volunteer,
+  }
+
+  expect room_list_with_volunteers([rankings[0] + [0]] + rankings[1..], [
+    1,
+    volunteer,
+  ]) fails InvalidChoice { member: 0, choice: 0, mistake: :themself }
+}
+
+test "a refused volunteer is named" {
+  expect "{InvalidVolunteer { at: 0, volunteer: 7 }}"
+    == "7 can't volunteer, since they aren't in the group"
+}
+
+test "a caller without volunteers still has only one type of failure to catch" {
+  var mistakes = List<Mistake>()
+  _ = room_list([[0]]) catch invalid { mistakes.push(invalid.mistake) }
+  expect mistakes == [:themself]
+}
+
 test "the check keeps the pairs that it's given, and lists the switches" {
   expect check_pairs(four, [(3, 1), (2, 0)])
     == CheckedList { partners: [2, 3, 0, 1], switches: [(0, 1)] }

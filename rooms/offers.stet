@@ -20,7 +20,12 @@ pub data Housing { partners: Partners, stepped_out: List<Int> }
 // Two members of different parties who accept each other.
 data Offer { earlier: Int, later: Int, cost: Int }
 
-pub fn house(rankings: [List<Int>], choices: [List<Choice>], impasse: Impasse) -> Housing {
+pub fn house(
+  rankings: [List<Int>],
+  choices: [List<Choice>],
+  impasse: Impasse,
+  volunteers: [Int],
+) -> Housing {
   proved require is_impasse_of(rankings, impasse) and is_index_of(choices, rankings)
   claim is_pairing(rankings, result.partners) and leaves_no_two_alone(rankings, result.partners)
   claim keeps_outside_pairs(impasse.circles, impasse.fallback, result.partners)
@@ -40,6 +45,7 @@ pub fn house(rankings: [List<Int>], choices: [List<Choice>], impasse: Impasse) -
 
   parties = parties_of(impasse.circles, impasse.fallback)
   proof parties_are_circles(rankings, impasse, parties)
+  volunteer_of = first_volunteers(parties, volunteers)
   var partners = List.filled_by(parties.size, member => {
     if parties[member] is none { impasse.fallback[member] } else { none }
   })
@@ -48,7 +54,7 @@ pub fn house(rankings: [List<Int>], choices: [List<Choice>], impasse: Impasse) -
   prove are_offers(rankings, parties, offers, rankings.size)
   take_offers(rankings, offers, parties, edit partners)
   spec taken = partners
-  stepped_out = step_out_of_each(impasse.circles, edit partners)
+  stepped_out = step_out_of_each(impasse.circles, volunteer_of, edit partners)
   housing = Housing { partners, stepped_out }
 
   // The rules follow from what each stage leaves.
@@ -96,6 +102,18 @@ fn parties_of(circles: [List<Int>], fallback: [Int?]) -> List<Int?> {
   }
 
   parties
+}
+
+// Returns, at each party's number, whichever of its members came forward first.
+fn first_volunteers(parties: [Int?], volunteers: [Int]) -> List<Int?> {
+  var volunteer_of = List<Int?>.filled(parties.size, none)
+  for volunteer in volunteers {
+    if parties[volunteer] is some(party) and volunteer_of[party] is none {
+      volunteer_of[party] = volunteer
+    }
+  }
+
+  volunteer_of
 }
 
 // Lists the offers in the order of their later members.
@@ -172,7 +190,11 @@ fn take_offers(rankings: [List<Int>], offers: [Offer], parties: [Int?], edit par
 }
 
 // Returns who stepped out of each circle.
-fn step_out_of_each(circles: [List<Int>], edit partners: [Int?]) -> List<Int> {
+fn step_out_of_each(
+  circles: [List<Int>],
+  volunteer_of: [Int?],
+  edit partners: [Int?],
+) -> List<Int> {
   proved require are_apart(circles) and every circle in circles {
     circle.size % 2 == 1
       and circle.all_distinct(member => member)
@@ -186,14 +208,15 @@ fn step_out_of_each(circles: [List<Int>], edit partners: [Int?]) -> List<Int> {
   for at, circle in circles {
     invariant have_stepped_out(circles[..at], stepped_out, old partners, partners)
 
-    stepped_out.push(step_out(circle, edit partners))
+    last = circle[circle.size - 1]
+    stepped_out.push(step_out(circle, volunteer_of[last] else last, edit partners))
   }
 
   stepped_out
 }
 
-// Returns the member who took an offer, or else the last, and pairs off the rest of the circle.
-fn step_out(circle: [Int], edit partners: [Int?]) -> Int {
+// Returns the member who took an offer, or else `single`, and pairs off the rest of the circle.
+fn step_out(circle: [Int], single: Int, edit partners: [Int?]) -> Int {
   proved require circle.size % 2 == 1 and circle.all_distinct(member => member)
   proved require has_one_taker_at_most(circle, partners)
   claim has_stepped_out(circle, result, old partners, partners)
@@ -203,7 +226,9 @@ fn step_out(circle: [Int], edit partners: [Int?]) -> Int {
 
   claim never panics
 
-  at = circle.find_where(member => partners[member] is not none) else circle.size - 1
+  at = circle.find_where(member => partners[member] is not none)
+    else circle.find(single)
+    else panic("they're in this circle")
   rest = circle[at + 1..] + circle[..at]
   pair_off(rest, edit partners)
   prove every place, member in rest {
