@@ -156,6 +156,65 @@ test "a circle pairs off from just after its volunteer" {
   }
 }
 
+test "an offer is still taken if either of its sides is in need" {
+  expect room_list_with_volunteers(four, [each(2, 3)]) == RoomList {
+    partners: [3, 2, 1, 0],
+    circles: [[0, 1, 2]],
+    stepped_out: [0],
+    switches: [(0, 2)],
+  }
+}
+
+const two_rings: List<List<Int>> = [[1, 2, 6], [2, 0], [0, 1], [4, 5, 6], [5, 3], [3, 4], [0, 3]]
+
+test "an offer with both sides in need comes before a cheaper one" {
+  expect room_list_with_volunteers(two_rings, []).partners == [6, 2, 1, 4, 3, none, 0]
+  expect room_list_with_volunteers(two_rings, [1]) == RoomList {
+    partners: [2, none, 0, 6, 5, 4, 3],
+    circles: [[0, 1, 2], [3, 4, 5]],
+    stepped_out: [1, 3],
+    switches: [(0, 1), (3, 5)],
+  }
+
+  expect room_list_with_volunteers([[1, 2, 3], [2, 0, 4], [0, 1], [0], [0, 1]], [3]) == RoomList {
+    partners: [2, 4, 0, none, 1],
+    circles: [[0, 1, 2]],
+    stepped_out: [1],
+    switches: [(0, 1)],
+  }
+}
+
+test "within a lot, the cheaper offer is taken" {
+  expect room_list_with_volunteers(two_rings, [4, 1]) == RoomList {
+    partners: [6, 2, 1, 5, none, 3, 0],
+    circles: [[0, 1, 2], [3, 4, 5]],
+    stepped_out: [0, 4],
+    switches: [(0, 2), (3, 4)],
+  }
+}
+
+test "an offer with neither side in need isn't taken" {
+  expect room_list_with_volunteers(four, [2, 3, 0]) == RoomList {
+    partners: [1, 0, none, none],
+    circles: [[0, 1, 2]],
+    stepped_out: [2],
+    switches: [(1, 2)],
+  }
+}
+
+test "but two volunteers who accept each other aren't both left alone" {
+  // It's the volunteer who's paired with 3, though 0's offer is cheaper.
+  expect room_list_with_volunteers(four, [1, 3]) == RoomList {
+    partners: [2, 3, 0, 1],
+    circles: [[0, 1, 2]],
+    stepped_out: [1],
+    switches: [(0, 1)],
+  }
+
+  // Their offer comes after one that spares someone, though it's cheaper.
+  expect room_list_with_volunteers(two_rings, [0, 6]).partners == [none, 2, 1, 6, 5, 4, 3]
+}
+
 test "a volunteer doesn't change a stable pairing" {
   expect room_list_with_volunteers(stable_three, [0])
     == RoomList { partners: [1, 0, none], circles: [], stepped_out: [], switches: [] }

@@ -17,8 +17,11 @@ import ../rules {
 
 pub data Housing { partners: Partners, stepped_out: List<Int> }
 
-// Two members of different parties who accept each other.
-data Offer { earlier: Int, later: Int, cost: Int }
+// Two members of different parties who accept each other. Lower turns are considered first.
+data Offer { earlier: Int, later: Int, turn: Int }
+
+// Offers are considered in these lots, in this order. A party is *in need* if it has no volunteer.
+type Lot = both_in_need | one_in_need | both_would_be_alone
 
 pub fn house(
   rankings: [List<Int>],
@@ -50,7 +53,7 @@ pub fn house(
     if parties[member] is none { impasse.fallback[member] } else { none }
   })
 
-  offers = cheapest_first(offers_among(rankings, choices, parties))
+  offers = in_turn(offers_among(rankings, choices, parties, volunteer_of))
   prove are_offers(rankings, parties, offers, rankings.size)
   take_offers(rankings, offers, parties, edit partners)
   spec taken = partners
@@ -116,8 +119,22 @@ fn first_volunteers(parties: [Int?], volunteers: [Int]) -> List<Int?> {
   volunteer_of
 }
 
-// Lists the offers in the order of their later members.
-fn offers_among(rankings: [List<Int>], choices: [List<Choice>], parties: [Int?]) -> List<Offer> {
+// Returns an offer's lot, from its members and their parties' first volunteers, or none if it
+// isn't to be considered. With neither side in need it spares nobody, so it only counts if it's
+// between those very volunteers: two who accept each other must never both be left alone.
+fn lot_of(one: Int, ones_volunteer: Int?, other: Int, others_volunteer: Int?) -> Lot? {
+  if ones_volunteer is none and others_volunteer is none { return :both_in_need }
+  if ones_volunteer is none or others_volunteer is none { return :one_in_need }
+  if ones_volunteer == one and others_volunteer == other { :both_would_be_alone } else { none }
+}
+
+// Lists the offers that are in a lot, in the order of their later members.
+fn offers_among(
+  rankings: [List<Int>],
+  choices: [List<Choice>],
+  parties: [Int?],
+  volunteer_of: [Int?],
+) -> List<Offer> {
   proved require is_index_of(choices, rankings) and parties.size == rankings.size
   claim are_offers(rankings, parties, result, rankings.size)
   claim never panics
@@ -135,9 +152,13 @@ fn offers_among(rankings: [List<Int>], choices: [List<Choice>], parties: [Int?])
 
       if choice.member > later or choice.rank_back == unranked { continue }
       if parties[choice.member] is some(party) and party != own {
-        // Ranks count from 0, and places from 1.
+        lot = lot_of(choice.member, volunteer_of[party], later, volunteer_of[own]) else continue
+
+        // Ranks count from 0, and places from 1. No cost reaches twice the group's size, so a
+        // whole lot has its turns before the next.
         cost = (rank + 1) + (choice.rank_back + 1)
-        offers.push(Offer { earlier: choice.member, later, cost })
+        turn = Int(lot) * 2 * rankings.size + cost
+        offers.push(Offer { earlier: choice.member, later, turn })
       }
     }
   }
@@ -145,14 +166,14 @@ fn offers_among(rankings: [List<Int>], choices: [List<Choice>], parties: [Int?])
   offers
 }
 
-// These are radix sorts, so they take linear time. Each keeps ties in order, so offers that cost
-// the same end up sorted by their earlier members, and then by their later ones.
-fn cheapest_first(take offers: List<Offer>) -> List<Offer> {
+// These are radix sorts, so they take linear time. Each keeps ties in order, so offers with the
+// same turn end up sorted by their earlier members, and then by their later ones.
+fn in_turn(take offers: List<Offer>) -> List<Offer> {
   claim is_permutation(result, offers)
   claim never panics
 
   offers.sort_by_int(offer => offer.earlier)
-  offers.sort_by_int(offer => offer.cost)
+  offers.sort_by_int(offer => offer.turn)
   offers
 }
 

@@ -89,7 +89,12 @@ fn place_in(ranking: [Int], member: Int) -> Int {
   1 + (ranking.find(member) else panic("they aren't ranked"))
 }
 
-fn plain_room_list(rankings: [List<Int>]) -> RoomList {
+// Who stays alone if this circle takes no offer.
+fn single_of(circle: [Int], volunteers: [Int]) -> Int? {
+  volunteers.filter(member => circle.has(member)).first() else circle.last()
+}
+
+fn plain_room_list(rankings: [List<Int>], volunteers: [Int]) -> RoomList {
   (circles, fallback) = match roommates.pair_up(rankings) {
     :stable(partners) => (List<List<Int>>(), partners)
     :impossible(impasse) => (impasse.circles, impasse.fallback)
@@ -111,10 +116,18 @@ fn plain_room_list(rankings: [List<Int>]) -> RoomList {
     (place_in(rankings[one], other) + place_in(rankings[other], one), one, other)
   })
 
+  // After the two lots, any two who accept each other and would both be alone are paired too.
+  sides = everyone.map(member => circle_of[member] + [member])
+  in_need = everyone.filter(member => not sides[member].any(other => volunteers.has(other)))
+  singles =
+    everyone.filter(member => (single_of(circle_of[member], volunteers) else member) == member)
+  considered = offers.filter(((one, other)) => in_need.has(one) and in_need.has(other))
+    + offers.filter(((one, other)) => in_need.has(one) != in_need.has(other))
+    + offers.filter(((one, other)) => singles.has(one) and singles.has(other))
+
   var takers = List<Int>()
-  for (one, other) in offers {
-    concerned = circle_of[one] + circle_of[other] + [one, other]
-    if concerned.any(member => takers.has(member)) { continue }
+  for (one, other) in considered {
+    if (sides[one] + sides[other]).any(member => takers.has(member)) { continue }
     takers.append([one, other])
     pairs.push((one, other))
   }
@@ -123,9 +136,8 @@ fn plain_room_list(rankings: [List<Int>]) -> RoomList {
   for circle in circles {
     // The circle turns until whoever steps out is last.
     var turned = copy circle
-    if circle.any(member => takers.has(member)) {
-      while not takers.has(turned[turned.size - 1]) { turned.push(turned.remove(0)) }
-    }
+    out = takers.filter(member => circle.has(member)).first() else single_of(circle, volunteers)
+    while turned.last() != out { turned.push(turned.remove(0)) }
 
     stepped_out.push(turned.remove(turned.size - 1))
     for two in turned.chunks(2) { pairs.push((two[0], two[1])) }
@@ -136,9 +148,16 @@ fn plain_room_list(rankings: [List<Int>]) -> RoomList {
 }
 
 // Returns the room list, once it has matched the plain one and kept the rules that must hold.
-fn checked_room_list(rankings: [List<Int>]) -> RoomList {
-  list = roommates.room_list(rankings)
-  expect list == plain_room_list(rankings)
+fn checked_room_list(rankings: [List<Int>], volunteers: [Int] = []) -> RoomList {
+  list = roommates.room_list_with_volunteers(rankings, volunteers)
+  expect list == plain_room_list(rankings, volunteers)
+  if volunteers.is_empty() { expect list == roommates.room_list(rankings) }
+  for circle in list.circles {
+    if circle.any(member => volunteers.has(member)) {
+      expect circle.all(member => volunteers.has(member) or list.partners[member] is not none)
+    }
+  }
+
   expect list.switches.all(
     ((one, other)) => list.stepped_out.has(one) or list.stepped_out.has(other)
   )
@@ -206,6 +225,47 @@ test "groups with many circles get the plain room list, whether or not each take
   }
 
   expect housed_count > 300 and alone_count > 300
+}
+
+test "every group of four with a circle gets the plain room list, whoever volunteers" {
+  set_time_limit(120s)
+  lists = all_rankings([0, 1, 2, 3])
+  for a in all_rankings([1, 2, 3]) {
+    for b in all_rankings([0, 2, 3]) {
+      for c in all_rankings([0, 1, 3]) {
+        for d in all_rankings([0, 1, 2]) {
+          if roommates.pair_up([a, b, c, d]) is :stable(_) { continue }
+          for volunteers in lists { _ = checked_room_list([a, b, c, d], volunteers) }
+        }
+      }
+    }
+  }
+}
+
+// There may be none or nearly everyone, and some are listed twice.
+fn random_volunteers(edit rng: random.Rng, size: Int) -> List<Int> {
+  List.filled_by(rng.below(size + 1), _ => rng.below(size))
+}
+
+test "a random group with volunteers gets the plain room list" (seed: Int, size: u8) {
+  var rng = random.new(seed)
+  rankings = random_group(edit rng, size / 4, each(0.3, 1.0))
+  _ = checked_room_list(rankings, random_volunteers(edit rng, rankings.size))
+}
+
+test "so do groups with many circles and volunteers, who take many of the single rooms" {
+  set_time_limit(120s)
+  var rng = random.new(5), housed_count = 0, alone_count = 0
+  for round in 0..600 {
+    rankings = rings_with_offers(edit rng, 6 + round % 60)
+    volunteers = random_volunteers(edit rng, rankings.size)
+    list = checked_room_list(rankings, volunteers)
+    out = list.stepped_out.filter(member => volunteers.has(member))
+    housed_count += out.count(member => list.partners[member] is not none)
+    alone_count += out.count(member => list.partners[member] is none)
+  }
+
+  expect housed_count > 150 and alone_count > 300
 }
 
 // The ids go down as the numbers go up, so that sorting by them would show.
