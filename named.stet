@@ -9,7 +9,7 @@ import ./named_rules {
   are_to_blame, has_mistake, is_at_fault, is_in_order, is_odd_circle, is_pairing, is_stable,
   is_switch, is_well_formed, leaves_no_two_alone, lists_everyone_once, partner_in, times_listed,
 }
-import ./roommates { InvalidChoice, InvalidPair, Partners }
+import ./roommates { InvalidChoice, InvalidPair, InvalidVolunteer, Partners }
 import ./rules { are_apart, one_before, rank_in, sure_of, would_switch }
 
 // Its members are in the order of the rankings' keys.
@@ -202,12 +202,31 @@ pub fn room_list<Name: Key + Copy + Owned>(rankings: Map<Name, List<Name>>) -> R
     are_apart(result.circles) and every circle in result.circles { is_odd_circle(rankings, circle) }
   }
 
+  room_list_with_volunteers(rankings, []) catch InvalidVolunteer(_) {
+    panic("there are no volunteers to refuse")
+  }
+}
+
+// Makes a room list that spares those who mind being alone. `volunteers` are those who don't, in
+// the order that they came forward.
+pub fn room_list_with_volunteers<Name: Key + Copy + Owned>(
+  rankings: Map<Name, List<Name>>,
+  volunteers: [Name],
+) -> RoomList<Name> fails InvalidChoice<Name> | InvalidVolunteer<Name> {
   names = rankings.keys()
   by_number = numbered(names, rankings)
+  numbers = volunteers.map(volunteer => number_of(rankings, volunteer))
   proof well_formed_alike(rankings, names, by_number)
-  list = roommates.room_list(by_number) catch invalid {
-    proof mistakes_alike(rankings, names, by_number, invalid)
-    fail named_choice(names, invalid)
+  list = roommates.room_list_with_volunteers(by_number, numbers) catch refusal {
+    match refusal {
+      InvalidChoice(invalid) => {
+        proof mistakes_alike(rankings, names, by_number, invalid)
+        fail named_choice(names, invalid)
+      }
+      InvalidVolunteer(invalid) => {
+        fail InvalidVolunteer { at: invalid.at, volunteer: volunteers[invalid.at] }
+      }
+    }
   }
 
   found = pairing(names, list.partners, [])
@@ -323,6 +342,10 @@ fn numbered<Name: Key + Copy + Owned>(
 }
 
 // A stranger gets a number that no member has, to be refused after any mistake in the rankings.
+fn number_of<Name: Key + Copy + Owned>(rankings: Map<Name, List<Name>>, name: Name) -> Int {
+  rankings.position(name) else -1
+}
+
 fn numbered_pairs<Name: Key + Copy + Owned>(
   rankings: Map<Name, List<Name>>,
   pairs: [(Name, Name)],
@@ -330,7 +353,7 @@ fn numbered_pairs<Name: Key + Copy + Owned>(
   claim stand_for(result, rankings.keys(), pairs)
   claim never panics
 
-  pairs.map(pair => (rankings.position(pair.0) else -1, rankings.position(pair.1) else -1))
+  pairs.map(pair => (number_of(rankings, pair.0), number_of(rankings, pair.1)))
 }
 
 fn names_of<Name: Copy + Owned>(names: [Name], members: [Int]) -> List<Name> {

@@ -278,11 +278,12 @@ test "members with ids get the same lists as members with numbers" (seed: Int, s
   rankings = rings_with_offers(edit rng, 1 + size / 4)
   everyone = List.filled_by(rankings.size, member => member)
   by_id = Map.of(everyone, member => (id_of(member), rankings[member].map(id_of)))
-  list = roommates.room_list(rankings)
+  volunteers = if each(false, true) { random_volunteers(edit rng, rankings.size) } else { [] }
+  list = roommates.room_list_with_volunteers(rankings, volunteers)
   pairs = twos(rankings.size).filter(((one, other)) => list.partners[one] == other).map(ids_of)
   alone = everyone.filter(member => list.partners[member] is none).map(id_of)
   switches = list.switches.map(ids_of)
-  expect named.room_list(by_id) == named.RoomList {
+  expected = named.RoomList {
     pairs,
     alone,
     circles: list.circles.map(circle => circle.map(id_of)),
@@ -290,6 +291,8 @@ test "members with ids get the same lists as members with numbers" (seed: Int, s
     switches,
   }
 
+  expect named.room_list_with_volunteers(by_id, volunteers.map(id_of)) == expected
+  if volunteers.is_empty() { expect named.room_list(by_id) == expected }
   expect named.check_pairs(by_id, pairs.reversed().map(((one, other)) => (other, one)))
     == named.CheckedList { pairs, alone, switches }
 }
