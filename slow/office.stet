@@ -2,7 +2,8 @@
 // it with `stet build slow/office.stet -o tmp/office`, since `stet run` doesn't optimize.
 
 import ../test/large {
-  after_circles, circles, complete, long_path, run_office_calls, sparse, unanimous,
+  after_circles, circles, complete, long_path, run_office_calls, run_with_volunteers, sparse,
+  unanimous, with_names,
 }
 
 fn main() {
@@ -15,4 +16,13 @@ fn main() {
   run_office_calls("2,000 members who all agree", unanimous(2_000))
   run_office_calls("a long path that leads to many rotations", long_path(200_000))
   run_office_calls("one circle of 1,000,001", circles(1, 1_000_001))
+
+  Console.print("Everyone volunteers, in circles of 3,000 and 500,001 members, and in one circle:")
+  for rankings in [
+    after_circles(complete(3_000)),
+    after_circles(sparse(500_001, 1_500_000)),
+    circles(1, 1_000_001),
+  ] {
+    run_with_volunteers(rankings, with_names(rankings), rankings.size)
+  }
 }

@@ -2,7 +2,7 @@
 // and holds each call to the time that README.md promises.
 
 import random
-import roommates { CheckedList, Outcome, Partners }
+import roommates { CheckedList, Outcome, Partners, RoomList }
 import ../named
 
 const limit_by_number = 1s
@@ -90,6 +90,7 @@ fn solved(title: Str, rankings: [List<Int>]) -> Outcome {
 }
 
 // Makes a room list, and checks its pairs. Then it checks no pairs, which has the most switches.
+// Last, a quarter of the group volunteers, which puts offers in every lot.
 pub fn run_office_calls(title: Str, rankings: [List<Int>]) {
   Console.print("{title}:")
   by_name = with_names(rankings)
@@ -97,17 +98,7 @@ pub fn run_office_calls(title: Str, rankings: [List<Int>]) {
     roommates.room_list(rankings) catch invalid { panic("{invalid}") }
   })
 
-  stepped_out = Set.of(list.stepped_out)
-  for (one, other) in list.switches {
-    if not stepped_out.has(one) and not stepped_out.has(other) {
-      panic("{one} and {other} would switch, though neither stepped out")
-    }
-
-    if list.partners[one] is none and list.partners[other] is none {
-      panic("{one} and {other} are both alone")
-    }
-  }
-
+  check_switches(list)
   named_list = timed("    by name", 2 * limit_by_name, () => {
     named.room_list(by_name) catch invalid { panic("{invalid}") }
   })
@@ -131,6 +122,47 @@ pub fn run_office_calls(title: Str, rankings: [List<Int>]) {
     by_name,
     List.filled(rankings.size, none),
   )
+
+  run_with_volunteers(rankings, by_name, rankings.size / 4)
+}
+
+pub fn run_with_volunteers(rankings: [List<Int>], by_name: Map<Text, List<Text>>, count: Int) {
+  var rng = random.new(5)
+  volunteers = rng.sample(List.filled_by(rankings.size, member => member), count)
+  list = timed("  room list with {count} volunteers", 2 * limit_by_number, () => {
+    roommates.room_list_with_volunteers(rankings, volunteers) catch invalid { panic("{invalid}") }
+  })
+
+  check_switches(list)
+  willing = Set.of(volunteers)
+  for circle in list.circles {
+    if circle.any(member => willing.has(member))
+        and circle.any(member => not willing.has(member) and list.partners[member] is none) {
+      panic("someone in {circle[0]}'s circle is alone in place of a volunteer")
+    }
+  }
+
+  names = volunteers.map(name_of)
+  named_list = timed("    by name", 2 * limit_by_name, () => {
+    named.room_list_with_volunteers(by_name, names) catch invalid { panic("{invalid}") }
+  })
+
+  if named_list.pairs != pairing_by_name(list.partners, Set()).pairs {
+    panic("the room list by name is different")
+  }
+}
+
+fn check_switches(list: RoomList) {
+  stepped_out = Set.of(list.stepped_out)
+  for (one, other) in list.switches {
+    if not stepped_out.has(one) and not stepped_out.has(other) {
+      panic("{one} and {other} would switch, though neither stepped out")
+    }
+
+    if list.partners[one] is none and list.partners[other] is none {
+      panic("{one} and {other} are both alone")
+    }
+  }
 }
 
 fn checked_both_ways(
@@ -191,7 +223,7 @@ fn name_of(member: Int) -> Text { "#{member}" }
 
 fn names_of(two: (Int, Int)) -> (Text, Text) { (name_of(two.0), name_of(two.1)) }
 
-fn with_names(rankings: [List<Int>]) -> Map<Text, List<Text>> {
+pub fn with_names(rankings: [List<Int>]) -> Map<Text, List<Text>> {
   var by_name = Map<Text, List<Text>>()
   for member, ranking in rankings { by_name[name_of(member)] = ranking.map(name_of) }
   by_name

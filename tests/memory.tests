@@ -79,3 +79,22 @@ test "so does a room list's, and a check's" {
   expect numbered_bytes.all(bytes => 0 < bytes <= 400 * size + 150 * choice_count)
   expect named_bytes.all(bytes => 0 < bytes <= 900 * size + 160 * choice_count)
 }
+
+test "and a room list's with volunteers, within the same limits" {
+  set_time_limit(120s)
+  (shape, size) = (each(Shape.all), each(63, 735))
+  rankings = group_of(shape, size)
+  choice_count = rankings.sum(ranking => ranking.size)
+  by_name = with_names(rankings)
+
+  var rng = random.new(2)
+  volunteers = rng.sample(List.filled_by(size, member => member), each(1, size / 10, size))
+  names: List<Text> = volunteers.map(member => "#{member}")
+  numbered_bytes = sim.bytes_allocated(() => {
+    _ = roommates.room_list_with_volunteers(rankings, volunteers)
+  })
+
+  named_bytes = sim.bytes_allocated(() => { _ = named.room_list_with_volunteers(by_name, names) })
+  expect 0 < numbered_bytes <= 400 * size + 150 * choice_count
+  expect 0 < named_bytes <= 900 * size + 160 * choice_count
+}
