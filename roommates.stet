@@ -12,9 +12,10 @@ import ./rooms/edits
 import ./rooms/offers
 import ./rooms/switches
 import ./rules {
-  are_allowed, are_apart, are_in_order, are_sorted, are_the_switches, are_to_blame, has_just,
-  has_mistake, is_at_fault, is_odd_circle, is_pairing, is_stable, is_well_formed,
-  keeps_outside_pairs, leaves_no_two_alone, pairs_off_without,
+  are_allowed, are_apart, are_in_group, are_in_order, are_sorted, are_the_switches, are_to_blame,
+  has_just, has_mistake, is_at_fault, is_odd_circle, is_pairing, is_stable, is_stranger,
+  is_well_formed, keeps_outside_pairs, leaves_no_two_alone, leaves_only, pairs_off_without,
+  single_of, spares_the_rest,
 }
 
 pub type Mistake = not_a_member | themself | repeated
@@ -209,6 +210,9 @@ pub fn room_list(rankings: [List<Int>]) -> RoomList fails InvalidChoice<Int> {
     }
   }
 
+  // It's the room list with no volunteers.
+  claim if succeeds and room_list_with_volunteers(rankings, []) returns list { result == list }
+
   room_list_with_volunteers(rankings, []) catch InvalidVolunteer(_) {
     panic("there are no volunteers to refuse")
   }
@@ -219,6 +223,70 @@ pub fn room_list(rankings: [List<Int>]) -> RoomList fails InvalidChoice<Int> {
 // way, which its callers' `catch` blocks rely on.
 pub fn room_list_with_volunteers(rankings: [List<Int>], volunteers: [Int]) -> RoomList
     fails InvalidChoice<Int> | InvalidVolunteer<Int> {
+  // It's only refused for a real mistake, and one in the rankings comes first.
+  claim succeeds == (is_well_formed(rankings) and are_in_group(rankings, volunteers))
+  claim if fails InvalidChoice(invalid) { has_mistake(rankings, invalid) }
+  claim if fails InvalidVolunteer(invalid) {
+    is_well_formed(rankings) and is_stranger(rankings, volunteers, invalid)
+  }
+
+  claim never panics
+  claim terminates
+
+  // If I didn't volunteer and someone in my circle did, I have a partner.
+  claim if succeeds {
+    every circle in result.circles { spares_the_rest(circle, volunteers, result.partners) }
+  }
+
+  // Whoever is alone in a circle is its first volunteer, or its last member if it has none.
+  claim if succeeds {
+    every circle in result.circles {
+      leaves_only(circle, single_of(circle, volunteers), result.partners)
+    }
+  }
+
+  // Partners accept each other, nobody has two, and no two who accept each other are both alone.
+  claim if succeeds {
+    is_pairing(rankings, result.partners) and leaves_no_two_alone(rankings, result.partners)
+  }
+
+  // The switches are exactly the twos who would both prefer each other, each once and in order.
+  claim if succeeds {
+    are_the_switches(rankings, result.partners, result.switches) and are_sorted(result.switches)
+  }
+
+  // Every switch includes someone who stepped out.
+  claim if succeeds {
+    every two in result.switches {
+      result.stepped_out.has(two.0) or result.stepped_out.has(two.1)
+    }
+  }
+
+  // Exactly one member steps out of each circle, and the others pair off with their neighbors.
+  claim if succeeds {
+    result.stepped_out.size == result.circles.size and every at, circle in result.circles {
+      pairs_off_without(circle, result.stepped_out[at], result.partners)
+    }
+  }
+
+  // It only has circles if no pairing at all is stable. They're odd, and nobody is in two.
+  claim if succeeds and result.circles.size > 0 {
+    every partners: Partners { not is_stable(rankings, partners, []) }
+  }
+
+  claim if succeeds {
+    are_apart(result.circles) and every circle in result.circles { is_odd_circle(rankings, circle) }
+  }
+
+  // It's `pair_up`'s stable pairing, or else has its circles and keeps its pairs outside them.
+  claim if succeeds and pair_up(rankings) returns plain {
+    match plain {
+      :stable(partners) => result.partners == partners and result.circles.is_empty()
+      :impossible(impasse) => result.circles == impasse.circles
+        and keeps_outside_pairs(impasse.circles, impasse.fallback, result.partners)
+    }
+  }
+
   outcome = pair_up(rankings)
   for at, volunteer in volunteers {
     if not 0 <= volunteer < rankings.size { fail InvalidVolunteer { at, volunteer } }

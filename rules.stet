@@ -2,7 +2,7 @@
 
 pub module
 
-import ./roommates { InvalidChoice, InvalidPair }
+import ./roommates { InvalidChoice, InvalidPair, InvalidVolunteer }
 
 // Each member ranks only other members, and none of them twice.
 pub spec fn is_well_formed(rankings: [List<Int>]) -> Bool {
@@ -257,5 +257,42 @@ pub spec fn pairs_off_without(circle: [Int], out: Int, partners: [Int?]) -> Bool
 pub spec fn keeps_outside_pairs(circles: [List<Int>], fallback: [Int?], partners: [Int?]) -> Bool {
   partners.size == fallback.size and every member, entry in fallback {
     entry is none or is_in_any(circles, member) or partners[member] == entry
+  }
+}
+
+pub spec fn are_in_group(rankings: [List<Int>], volunteers: [Int]) -> Bool {
+  every volunteer in volunteers { 0 <= volunteer < rankings.size }
+}
+
+// This volunteer is in the list where they're said to be, and really isn't in the group.
+pub spec fn is_stranger(
+  rankings: [List<Int>],
+  volunteers: [Int],
+  invalid: InvalidVolunteer<Int>,
+) -> Bool {
+  0 <= invalid.at < volunteers.size
+    and volunteers[invalid.at] == invalid.volunteer
+    and not 0 <= invalid.volunteer < rankings.size
+}
+
+// If anyone in this circle volunteered, then everyone in it who didn't has a partner.
+pub spec fn spares_the_rest(circle: [Int], volunteers: [Int], partners: [Int?]) -> Bool {
+  if any member in circle { volunteers.has(member) } {
+    every member in circle {
+      volunteers.has(member) or (0 <= member < partners.size and partners[member] is not none)
+    }
+  }
+}
+
+// Whichever of a circle's members came forward first, or its last member if none did.
+pub spec fn single_of<Member: Equal + Exact>(circle: [Member], volunteers: [Member]) -> Member? {
+  at = volunteers.find_where(volunteer => circle.has(volunteer)) else return circle.last()
+  volunteers[at]
+}
+
+// Nobody else in this circle is alone.
+pub spec fn leaves_only(circle: [Int], single: Int?, partners: [Int?]) -> Bool {
+  every member in circle {
+    single == member or (0 <= member < partners.size and partners[member] is not none)
   }
 }

@@ -10,9 +10,9 @@ import ../irving/circles { pair_off }
 import ../irving/group { Choice, is_index_of, unranked }
 import ../roommates { Impasse, Partners }
 import ../rules {
-  accept_each_other, are_apart, are_neighbors, are_to_blame, is_in_any, is_odd_circle, is_pairing,
-  is_stable, is_switch, is_well_formed, keeps_outside_pairs, leaves_no_two_alone, one_before,
-  pairs_off_without, rank_in, sure_of, would_switch,
+  accept_each_other, are_apart, are_in_group, are_neighbors, are_to_blame, is_in_any, is_odd_circle,
+  is_pairing, is_stable, is_switch, is_well_formed, keeps_outside_pairs, leaves_no_two_alone,
+  leaves_only, one_before, pairs_off_without, rank_in, single_of, sure_of, would_switch,
 }
 
 pub data Housing { partners: Partners, stepped_out: List<Int> }
@@ -30,10 +30,15 @@ pub fn house(
   volunteers: [Int],
 ) -> Housing {
   proved require is_impasse_of(rankings, impasse) and is_index_of(choices, rankings)
+  proved require are_in_group(rankings, volunteers)
   claim is_pairing(rankings, result.partners) and leaves_no_two_alone(rankings, result.partners)
   claim keeps_outside_pairs(impasse.circles, impasse.fallback, result.partners)
   claim result.stepped_out.size == impasse.circles.size and every at, circle in impasse.circles {
     pairs_off_without(circle, result.stepped_out[at], result.partners)
+  }
+
+  claim every circle in impasse.circles {
+    leaves_only(circle, single_of(circle, volunteers), result.partners)
   }
 
   claim every one in 0..rankings.size {
@@ -49,20 +54,22 @@ pub fn house(
   parties = parties_of(impasse.circles, impasse.fallback)
   proof parties_are_circles(rankings, impasse, parties)
   volunteer_of = first_volunteers(parties, volunteers)
+  proof singles_are_found(rankings, impasse, parties, volunteers, volunteer_of)
   var partners = List.filled_by(parties.size, member => {
     if parties[member] is none { impasse.fallback[member] } else { none }
   })
 
   offers = in_turn(offers_among(rankings, choices, parties, volunteer_of))
-  prove are_offers(rankings, parties, offers, rankings.size)
+  prove are_offers(rankings, parties, volunteer_of, offers, rankings.size)
   take_offers(rankings, offers, parties, edit partners)
+  prove leaves_no_offer(rankings, parties, volunteer_of, partners)
   spec taken = partners
   stepped_out = step_out_of_each(impasse.circles, volunteer_of, edit partners)
   housing = Housing { partners, stepped_out }
 
   // The rules follow from what each stage leaves.
   proof housing_is_pairing(rankings, impasse, parties, taken, housing)
-  proof no_two_are_alone(rankings, impasse, parties, taken, housing)
+  proof no_two_are_alone(rankings, impasse, parties, volunteer_of, taken, housing)
   prove every one in 0..rankings.size {
     every other in 0..rankings.size {
       if is_switch(rankings, housing.partners, one, other) {
@@ -109,8 +116,15 @@ fn parties_of(circles: [List<Int>], fallback: [Int?]) -> List<Int?> {
 
 // Returns, at each party's number, whichever of its members came forward first.
 fn first_volunteers(parties: [Int?], volunteers: [Int]) -> List<Int?> {
+  proved require are_in_range(parties)
+    and every volunteer in volunteers { 0 <= volunteer < parties.size }
+  claim are_first_volunteers(result, parties, volunteers)
+  claim never panics
+
   var volunteer_of = List<Int?>.filled(parties.size, none)
-  for volunteer in volunteers {
+  for at, volunteer in volunteers {
+    invariant are_first_volunteers(volunteer_of, parties, volunteers[..at])
+
     if parties[volunteer] is some(party) and volunteer_of[party] is none {
       volunteer_of[party] = volunteer
     }
@@ -136,16 +150,17 @@ fn offers_among(
   volunteer_of: [Int?],
 ) -> List<Offer> {
   proved require is_index_of(choices, rankings) and parties.size == rankings.size
-  claim are_offers(rankings, parties, result, rankings.size)
+  proved require are_in_range(parties) and volunteer_of.size == parties.size
+  claim are_offers(rankings, parties, volunteer_of, result, rankings.size)
   claim never panics
 
   var offers = List<Offer>()
   for later, row in choices {
     own = parties[later] else continue
     for rank, choice in row {
-      invariant are_offers(rankings, parties, offers, later)
+      invariant are_offers(rankings, parties, volunteer_of, offers, later)
       invariant every earlier in rankings[later][..rank] {
-        if earlier < later and is_offer(rankings, parties, earlier, later) {
+        if earlier < later and is_vital(rankings, parties, volunteer_of, earlier, later) {
           has_offer(offers, earlier, later)
         }
       }
@@ -182,10 +197,10 @@ fn take_offers(rankings: [List<Int>], offers: [Offer], parties: [Int?], edit par
   proved require is_pairing(rankings, partners)
     and parties.size == rankings.size
     and are_in_range(parties)
-  proved require are_offers(rankings, parties, offers, rankings.size)
+  proved require every offer in offers { is_offer(rankings, parties, offer.earlier, offer.later) }
   proved require every member, party in parties { party is none or partners[member] is none }
   claim takes_one_each(rankings, parties, old partners, partners)
-  claim leaves_no_offer(rankings, parties, partners)
+  claim every offer in offers { is_settled(parties, partners, offer.earlier, offer.later) }
   claim never panics
 
   var has_taken = List.filled(parties.size, false)
@@ -222,12 +237,16 @@ fn step_out_of_each(
       and has_one_taker_at_most(circle, partners)
   }
 
+  proved require volunteer_of.size == partners.size
+    and every circle in circles { circle.has(single_in(circle, volunteer_of)) }
   claim have_stepped_out(circles, result, old partners, partners)
+  claim are_takers_or_singles(circles, volunteer_of, result, old partners)
   claim never panics
 
   var stepped_out = List<Int>()
   for at, circle in circles {
     invariant have_stepped_out(circles[..at], stepped_out, old partners, partners)
+    invariant are_takers_or_singles(circles[..at], volunteer_of, stepped_out, old partners)
 
     last = circle[circle.size - 1]
     stepped_out.push(step_out(circle, volunteer_of[last] else last, edit partners))
@@ -239,8 +258,9 @@ fn step_out_of_each(
 // Returns the member who took an offer, or else `single`, and pairs off the rest of the circle.
 fn step_out(circle: [Int], single: Int, edit partners: [Int?]) -> Int {
   proved require circle.size % 2 == 1 and circle.all_distinct(member => member)
-  proved require has_one_taker_at_most(circle, partners)
+  proved require has_one_taker_at_most(circle, partners) and circle.has(single)
   claim has_stepped_out(circle, result, old partners, partners)
+  claim result == single or (old partners)[result] is not none
   claim every other in 0..partners.size {
     circle.has(other) or partners[other] == (old partners)[other]
   }

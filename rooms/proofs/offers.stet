@@ -40,12 +40,61 @@ spec fn is_offer(rankings: [List<Int>], parties: [Int?], one: Int, other: Int) -
     and parties[one] != parties[other]
 }
 
-// These are all real, and have every offer whose later member is below `done`.
-spec fn are_offers(rankings: [List<Int>], parties: [Int?], offers: [Offer], done: Int) -> Bool {
+// Each party's entry is whichever of its members is first among the volunteers, if any is.
+spec fn are_first_volunteers(volunteer_of: [Int?], parties: [Int?], volunteers: [Int]) -> Bool {
+  volunteer_of.size == parties.size
+    and (every volunteer in volunteers { 0 <= volunteer < parties.size })
+    and every party, entry in volunteer_of {
+      if volunteers.find_where(volunteer => parties.get(volunteer) == some(some(party)))
+          is some(at) {
+        entry == volunteers[at]
+      } else {
+        entry is none
+      }
+    }
+}
+
+// Who stays alone if this circle takes no offer.
+spec fn single_in(circle: [Int], volunteer_of: [Int?]) -> Int {
+  last = circle.last() else return -1
+  if 0 <= last < volunteer_of.size { volunteer_of[last] else last } else { last }
+}
+
+// This member would be alone if their party took no offer, or else it's in need.
+spec fn may_be_single(parties: [Int?], volunteer_of: [Int?], member: Int) -> Bool {
+  0 <= member < parties.size
+    and parties[member] is some(party)
+    and 0 <= party < volunteer_of.size
+    and (volunteer_of[party] is none or volunteer_of[party] == member)
+}
+
+// An offer that has to be considered, or its members could both end up alone.
+spec fn is_vital(
+  rankings: [List<Int>],
+  parties: [Int?],
+  volunteer_of: [Int?],
+  one: Int,
+  other: Int,
+) -> Bool {
+  is_offer(rankings, parties, one, other)
+    and may_be_single(parties, volunteer_of, one)
+    and may_be_single(parties, volunteer_of, other)
+}
+
+// These are all real, and have every vital offer whose later member is below `done`.
+spec fn are_offers(
+  rankings: [List<Int>],
+  parties: [Int?],
+  volunteer_of: [Int?],
+  offers: [Offer],
+  done: Int,
+) -> Bool {
   (every offer in offers { is_offer(rankings, parties, offer.earlier, offer.later) })
     and every later in 0..done {
       every earlier in 0..later {
-        if is_offer(rankings, parties, earlier, later) { has_offer(offers, earlier, later) }
+        if is_vital(rankings, parties, volunteer_of, earlier, later) {
+          has_offer(offers, earlier, later)
+        }
       }
     }
 }
@@ -83,12 +132,24 @@ spec fn takes_one_each(rankings: [List<Int>], parties: [Int?], was: [Int?], now:
     }
 }
 
-// No offer is left that both of its parties could still take.
-spec fn leaves_no_offer(rankings: [List<Int>], parties: [Int?], partners: [Int?]) -> Bool {
+// One of these members' parties has taken an offer.
+spec fn is_settled(parties: [Int?], partners: [Int?], one: Int, other: Int) -> Bool {
+  0 <= one < parties.size
+    and 0 <= other < parties.size
+    and (is_served(parties, partners, parties[one]) or is_served(parties, partners, parties[other]))
+}
+
+// No vital offer is left that both of its parties could still take.
+spec fn leaves_no_offer(
+  rankings: [List<Int>],
+  parties: [Int?],
+  volunteer_of: [Int?],
+  partners: [Int?],
+) -> Bool {
   every one in 0..parties.size {
     every other in 0..parties.size {
-      if is_offer(rankings, parties, one, other) {
-        is_served(parties, partners, parties[one]) or is_served(parties, partners, parties[other])
+      if is_vital(rankings, parties, volunteer_of, one, other) {
+        is_settled(parties, partners, one, other)
       }
     }
   }
@@ -126,6 +187,50 @@ proof fn parties_are_circles(rankings: [List<Int>], impasse: Impasse, parties: [
     if party is none {
       impasse.fallback[member] is some(partner) and parties[partner] is none
     }
+  }
+}
+
+// A party's volunteer is one of its own members, so a circle's single is the one that it should be.
+proof fn singles_are_found(
+  rankings: [List<Int>],
+  impasse: Impasse,
+  parties: [Int?],
+  volunteers: [Int],
+  volunteer_of: [Int?],
+) {
+  require is_impasse_of(rankings, impasse)
+    and are_parties_of(parties, impasse.circles, impasse.fallback)
+    and are_first_volunteers(volunteer_of, parties, volunteers)
+  claim are_in_their_parties(volunteer_of, parties)
+  claim every circle in impasse.circles {
+    circle.has(single_in(circle, volunteer_of))
+      and single_of(circle, volunteers) == single_in(circle, volunteer_of)
+  }
+
+  parties_are_circles(rankings, impasse, parties)
+  prove every circle in impasse.circles {
+    every member, party in parties { circle.has(member) == (party == circle[circle.size - 1]) }
+  }
+}
+
+spec fn are_in_their_parties(volunteer_of: [Int?], parties: [Int?]) -> Bool {
+  volunteer_of.size == parties.size and every party, entry in volunteer_of {
+    if entry is some(volunteer) {
+      0 <= volunteer < parties.size and parties[volunteer] == party
+    }
+  }
+}
+
+// Whoever stepped out of each circle had taken an offer, or else is its single.
+spec fn are_takers_or_singles(
+  circles: [List<Int>],
+  volunteer_of: [Int?],
+  stepped_out: [Int],
+  taken: [Int?],
+) -> Bool {
+  stepped_out.size == circles.size and every at, circle in circles {
+    out = stepped_out[at]
+    out == single_in(circle, volunteer_of) or (0 <= out < taken.size and taken[out] is not none)
   }
 }
 
@@ -188,11 +293,14 @@ proof fn no_two_are_alone(
   rankings: [List<Int>],
   impasse: Impasse,
   parties: [Int?],
+  volunteer_of: [Int?],
   taken: [Int?],
   housing: Housing,
 ) {
   require is_housed(rankings, impasse, parties, taken, housing)
-    and leaves_no_offer(rankings, parties, taken)
+    and leaves_no_offer(rankings, parties, volunteer_of, taken)
+  require are_in_their_parties(volunteer_of, parties)
+    and are_takers_or_singles(impasse.circles, volunteer_of, housing.stepped_out, taken)
   claim leaves_no_two_alone(rankings, housing.partners)
 
   parties_are_circles(rankings, impasse, parties)
@@ -200,6 +308,10 @@ proof fn no_two_are_alone(
     if entry is none {
       parties[member] is not none and not is_served(parties, taken, parties[member])
     }
+  }
+
+  prove every member, entry in housing.partners {
+    if entry is none { may_be_single(parties, volunteer_of, member) }
   }
 }
 
