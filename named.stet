@@ -5,12 +5,13 @@ pub module
 part proofs/named, proofs/named_rooms
 
 import ./named_rules {
-  accept_each_other, are_allowed, are_in_order, are_same_pairs, are_sorted, are_the_switches,
-  are_to_blame, has_mistake, is_at_fault, is_in_order, is_odd_circle, is_pairing, is_stable,
-  is_switch, is_well_formed, leaves_no_two_alone, lists_everyone_once, partner_in, times_listed,
+  accept_each_other, are_allowed, are_in_group, are_in_order, are_same_pairs, are_sorted,
+  are_the_switches, are_to_blame, has_mistake, is_at_fault, is_in_order, is_odd_circle, is_pairing,
+  is_stable, is_stranger, is_switch, is_well_formed, leaves_no_two_alone, leaves_only,
+  lists_everyone_once, partner_in, spares_the_rest, times_listed,
 }
 import ./roommates { InvalidChoice, InvalidPair, InvalidVolunteer, Partners }
-import ./rules { are_apart, one_before, rank_in, sure_of, would_switch }
+import ./rules { are_apart, one_before, rank_in, single_of, sure_of, would_switch }
 
 // Its members are in the order of the rankings' keys.
 pub data Pairing<Name: Owned> { pairs: List<(Name, Name)>, unpaired: List<Name> }
@@ -202,6 +203,9 @@ pub fn room_list<Name: Key + Copy + Owned>(rankings: Map<Name, List<Name>>) -> R
     are_apart(result.circles) and every circle in result.circles { is_odd_circle(rankings, circle) }
   }
 
+  // It's the room list with no volunteers.
+  claim if succeeds and room_list_with_volunteers(rankings, []) returns list { result == list }
+
   room_list_with_volunteers(rankings, []) catch InvalidVolunteer(_) {
     panic("there are no volunteers to refuse")
   }
@@ -213,10 +217,72 @@ pub fn room_list_with_volunteers<Name: Key + Copy + Owned>(
   rankings: Map<Name, List<Name>>,
   volunteers: [Name],
 ) -> RoomList<Name> fails InvalidChoice<Name> | InvalidVolunteer<Name> {
+  // It's only refused for a real mistake, and one in the rankings comes first.
+  claim succeeds == (is_well_formed(rankings) and are_in_group(rankings, volunteers))
+  claim if fails InvalidChoice(invalid) { has_mistake(rankings, invalid) }
+  claim if fails InvalidVolunteer(invalid) {
+    is_well_formed(rankings) and is_stranger(rankings, volunteers, invalid)
+  }
+
+  claim never panics
+  claim terminates
+
+  // If I didn't volunteer and someone in my circle did, I have a partner.
+  claim if succeeds {
+    every circle in result.circles { spares_the_rest(circle, volunteers, result.pairs) }
+  }
+
+  // Whoever is alone in a circle is its first volunteer, or its last member if it has none.
+  claim if succeeds {
+    every circle in result.circles {
+      leaves_only(circle, single_of(circle, volunteers), result.pairs)
+    }
+  }
+
+  // Partners accept each other, and each member is in the answer exactly once: in a pair or alone.
+  claim if succeeds {
+    is_pairing(rankings, result.pairs)
+      and lists_everyone_once(rankings, Pairing { pairs: result.pairs, unpaired: result.alone }, [])
+  }
+
+  // The switches are exactly the twos who would both prefer each other.
+  claim if succeeds { are_the_switches(rankings, result.pairs, result.switches) }
+
+  // The answer follows the order of the rankings' keys.
+  claim if succeeds {
+    is_in_order(rankings.keys(), result.pairs, result.alone)
+      and are_sorted(rankings.keys(), result.switches)
+  }
+
+  // No two who accept each other are both alone.
+  claim if succeeds { leaves_no_two_alone(rankings, result.pairs) }
+
+  // Every switch includes someone who stepped out, and that's one member of each circle.
+  claim if succeeds {
+    every two in result.switches {
+      result.stepped_out.has(two.0) or result.stepped_out.has(two.1)
+    }
+  }
+
+  claim if succeeds {
+    result.stepped_out.size == result.circles.size
+      and every at, circle in result.circles { circle.has(result.stepped_out[at]) }
+  }
+
+  // It only has circles if no pairing at all is stable. They're odd, and nobody is in two.
+  claim if succeeds and result.circles.size > 0 {
+    every pairs: List<(Name, Name)> { not is_stable(rankings, pairs, []) }
+  }
+
+  claim if succeeds {
+    are_apart(result.circles) and every circle in result.circles { is_odd_circle(rankings, circle) }
+  }
+
   names = rankings.keys()
   by_number = numbered(names, rankings)
   numbers = volunteers.map(volunteer => number_of(rankings, volunteer))
   proof well_formed_alike(rankings, names, by_number)
+  proof in_group_alike(rankings, names, by_number, numbers, volunteers)
   list = roommates.room_list_with_volunteers(by_number, numbers) catch refusal {
     match refusal {
       InvalidChoice(invalid) => {
@@ -244,6 +310,9 @@ pub fn room_list_with_volunteers<Name: Key + Copy + Owned>(
   proof named_circles_are_odd(rankings, names, by_number, circles, list.circles)
   proof names_step_out(names, circles, list.circles, stepped_out, list.stepped_out)
   proof named_switches_include(names, switches, list.switches, stepped_out, list.stepped_out)
+  proof named_singles_are_alone(
+    names, circles, list.circles, volunteers, numbers, found.pairs, list.partners,
+  )
   proof if circles.size > 0 { none_is_stable_by_name(rankings, names, by_number) }
 
   RoomList { pairs: found.pairs, alone: found.unpaired, circles, stepped_out, switches }
@@ -343,6 +412,8 @@ fn numbered<Name: Key + Copy + Owned>(
 
 // A stranger gets a number that no member has, to be refused after any mistake in the rankings.
 fn number_of<Name: Key + Copy + Owned>(rankings: Map<Name, List<Name>>, name: Name) -> Int {
+  claim stands_for(result, rankings.keys(), name)
+
   rankings.position(name) else -1
 }
 

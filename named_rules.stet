@@ -4,7 +4,7 @@
 pub module
 
 import ./named { Pairing }
-import ./roommates { InvalidChoice, InvalidPair }
+import ./roommates { InvalidChoice, InvalidPair, InvalidVolunteer }
 import ./rules { one_before, rank_in, share_a_member, sure_of, would_switch }
 
 // Each member ranks only other members, and none of them twice.
@@ -269,4 +269,44 @@ pub spec fn leaves_no_two_alone<Name: Key + Owned>(
       }
     }
   }
+}
+
+pub spec fn are_in_group<Name: Key + Owned>(
+  rankings: Map<Name, List<Name>>,
+  volunteers: [Name],
+) -> Bool {
+  every volunteer in volunteers { rankings.has(volunteer) }
+}
+
+// This volunteer is in the list where they're said to be, and really isn't in the group.
+pub spec fn is_stranger<Name: Key + Owned>(
+  rankings: Map<Name, List<Name>>,
+  volunteers: [Name],
+  invalid: InvalidVolunteer<Name>,
+) -> Bool {
+  0 <= invalid.at < volunteers.size
+    and volunteers[invalid.at] == invalid.volunteer
+    and not rankings.has(invalid.volunteer)
+}
+
+// If anyone in this circle volunteered, then everyone in it who didn't has a partner.
+pub spec fn spares_the_rest<Name: Key + Owned>(
+  circle: [Name],
+  volunteers: [Name],
+  pairs: [(Name, Name)],
+) -> Bool {
+  if any member in circle { volunteers.has(member) } {
+    every member in circle {
+      volunteers.has(member) or partner_in(pairs, member) is not none
+    }
+  }
+}
+
+// Nobody else in this circle is alone.
+pub spec fn leaves_only<Name: Key + Owned>(
+  circle: [Name],
+  single: Name?,
+  pairs: [(Name, Name)],
+) -> Bool {
+  every member in circle { single == member or partner_in(pairs, member) is not none }
 }

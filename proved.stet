@@ -21,6 +21,21 @@ pub fn room_list_by_record(rankings: Map<Badge, List<Badge>>) -> RoomList<Badge>
   named.room_list(rankings)
 }
 
+pub fn volunteers_by_text(rankings: Map<Text, List<Text>>, volunteers: [Text]) -> RoomList<Text> {
+  named.room_list_with_volunteers(rankings, volunteers)
+}
+
+pub fn volunteers_by_id(rankings: Map<Int, List<Int>>, volunteers: [Int]) -> RoomList<Int> {
+  named.room_list_with_volunteers(rankings, volunteers)
+}
+
+pub fn volunteers_by_record(
+  rankings: Map<Badge, List<Badge>>,
+  volunteers: [Badge],
+) -> RoomList<Badge> {
+  named.room_list_with_volunteers(rankings, volunteers)
+}
+
 pub fn check_by_text(rankings: Map<Text, List<Text>>, pairs: [(Text, Text)]) -> CheckedList<Text> {
   named.check_pairs(rankings, pairs)
 }

@@ -183,3 +183,55 @@ proof fn none_is_stable_by_name<Name: Key + Owned>(
     if is_stable(rankings, pairs, []) { no_fewer_by_name(rankings, names, by_number, pairs, [], 1) }
   }
 }
+
+proof fn in_group_alike<Name: Key + Owned>(
+  rankings: Map<Name, List<Name>>,
+  names: [Name],
+  by_number: [List<Int>],
+  numbers: [Int],
+  volunteers: [Name],
+) {
+  require is_numbering(rankings, names, by_number) and numbers.size == volunteers.size
+  require every at, number in numbers { stands_for(number, names, volunteers[at]) }
+  claim are_in_group(rankings, volunteers) == rules.are_in_group(by_number, numbers)
+}
+
+proof fn singles_alike<Name: Key + Owned>(
+  names: [Name],
+  listed: [Name],
+  circle: [Int],
+  volunteers: [Name],
+  numbers: [Int],
+) {
+  require names.all_distinct(name => name)
+    and are_names_of(listed, names, circle)
+    and are_names_of(volunteers, names, numbers)
+  claim is_name_of(single_of(listed, volunteers), names, single_of(circle, numbers))
+
+  prove every at, number in numbers { listed.has(volunteers[at]) == circle.has(number) }
+}
+
+proof fn named_singles_are_alone<Name: Key + Owned>(
+  names: [Name],
+  listed: [List<Name>],
+  circles: [List<Int>],
+  volunteers: [Name],
+  numbers: [Int],
+  pairs: [(Name, Name)],
+  partners: [Int?],
+) {
+  require names.all_distinct(name => name) and are_circles_of(listed, names, circles)
+  require are_names_of(volunteers, names, numbers) and are_pairs_of(pairs, names, partners)
+  require every circle in circles {
+    rules.leaves_only(circle, single_of(circle, numbers), partners)
+  }
+
+  claim every circle in listed { leaves_only(circle, single_of(circle, volunteers), pairs) }
+  claim every circle in listed { spares_the_rest(circle, volunteers, pairs) }
+
+  prove every at, circle in listed {
+    leaves_only(circle, single_of(circle, volunteers), pairs)
+  } by {
+    singles_alike(names, circle, circles[at], volunteers, numbers)
+  }
+}
