@@ -22,16 +22,19 @@ restated() {
     /^$/ && !in_function { is_copied = 0 }
     in_function && /^  [a-z]/ && $1 != "claim" && $1 !~ /:$/ {
       arguments = name == "check_pairs" ? "rankings, pairs" : "rankings"
+      if (name == "room_list_with_volunteers") arguments = "rankings, volunteers"
       printf "  %s.%s(%s)\n}\n", module, name, arguments
       is_copied = in_function = 0
     }
-    is_copied { sub(/ pair_up\(rankings\) /, " " module ".pair_up(rankings) "); print }
+    is_copied && / returns / { sub(/[a-z_]+\(rankings/, module ".&") }
+    is_copied { print }
     is_copied && $1 == "claim" { claims++ }
     END { exit claims == 0 }
   ' "$package/$1.stet"
 }
 
-restated roommates 'CheckedList, InvalidChoice, InvalidPair, Outcome, Partners, RoomList' \
+restated roommates \
+  'CheckedList, InvalidChoice, InvalidPair, InvalidVolunteer, Outcome, Partners, RoomList' \
   > src/by_number.stet
 restated named 'CheckedList, Outcome, Pairing, RoomList' > src/by_name.stet
 
@@ -70,11 +73,13 @@ fn main() {
   _ = rooms(Map())
   _ = by_number.pair_up([]) catch _ {}
   _ = by_number.room_list([]) catch _ {}
+  _ = by_number.room_list_with_volunteers([], []) catch _ {}
   _ = by_number.check_pairs([], []) catch _ {}
 
   guests = Map<Guest, List<Guest>>()
   _ = by_name.pair_up(guests) catch _ {}
   _ = by_name.room_list(guests) catch _ {}
+  _ = by_name.room_list_with_volunteers(guests, []) catch _ {}
   _ = by_name.check_pairs(guests, []) catch _ {}
 }
 STET
