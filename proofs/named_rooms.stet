@@ -196,21 +196,6 @@ proof fn in_group_alike<Name: Key + Owned>(
   claim are_in_group(rankings, volunteers) == rules.are_in_group(by_number, numbers)
 }
 
-proof fn singles_alike<Name: Key + Owned>(
-  names: [Name],
-  listed: [Name],
-  circle: [Int],
-  volunteers: [Name],
-  numbers: [Int],
-) {
-  require names.all_distinct(name => name)
-    and are_names_of(listed, names, circle)
-    and are_names_of(volunteers, names, numbers)
-  claim is_name_of(single_of(listed, volunteers), names, single_of(circle, numbers))
-
-  prove every at, number in numbers { listed.has(volunteers[at]) == circle.has(number) }
-}
-
 proof fn named_singles_are_alone<Name: Key + Owned>(
   names: [Name],
   listed: [List<Name>],
@@ -228,10 +213,4 @@ proof fn named_singles_are_alone<Name: Key + Owned>(
 
   claim every circle in listed { leaves_only(circle, single_of(circle, volunteers), pairs) }
   claim every circle in listed { spares_the_rest(circle, volunteers, pairs) }
-
-  prove every at, circle in listed {
-    leaves_only(circle, single_of(circle, volunteers), pairs)
-  } by {
-    singles_alike(names, circle, circles[at], volunteers, numbers)
-  }
 }

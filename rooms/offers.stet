@@ -62,6 +62,8 @@ pub fn house(
   offers = in_turn(offers_among(rankings, choices, parties, volunteer_of))
   prove are_offers(rankings, parties, volunteer_of, offers, rankings.size)
   take_offers(rankings, offers, parties, edit partners)
+
+  // Some offers are in no lot, but never one whose members could both end up alone.
   prove leaves_no_offer(rankings, parties, volunteer_of, partners)
   spec taken = partners
   stepped_out = step_out_of_each(impasse.circles, volunteer_of, edit partners)
@@ -122,9 +124,7 @@ fn first_volunteers(parties: [Int?], volunteers: [Int]) -> List<Int?> {
   claim never panics
 
   var volunteer_of = List<Int?>.filled(parties.size, none)
-  for at, volunteer in volunteers {
-    invariant are_first_volunteers(volunteer_of, parties, volunteers[..at])
-
+  for volunteer in volunteers {
     if parties[volunteer] is some(party) and volunteer_of[party] is none {
       volunteer_of[party] = volunteer
     }

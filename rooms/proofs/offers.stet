@@ -60,7 +60,7 @@ spec fn single_in(circle: [Int], volunteer_of: [Int?]) -> Int {
   if 0 <= last < volunteer_of.size { volunteer_of[last] else last } else { last }
 }
 
-// This member would be alone if their party took no offer, or else it's in need.
+// This member is in a party, and is its first volunteer if it has one.
 spec fn may_be_single(parties: [Int?], volunteer_of: [Int?], member: Int) -> Bool {
   0 <= member < parties.size
     and parties[member] is some(party)
@@ -68,7 +68,7 @@ spec fn may_be_single(parties: [Int?], volunteer_of: [Int?], member: Int) -> Boo
     and (volunteer_of[party] is none or volunteer_of[party] == member)
 }
 
-// An offer that has to be considered, or its members could both end up alone.
+// A *vital* offer is one whose members could both end up alone if it weren't considered.
 spec fn is_vital(
   rankings: [List<Int>],
   parties: [Int?],
@@ -207,7 +207,6 @@ proof fn singles_are_found(
       and single_of(circle, volunteers) == single_in(circle, volunteer_of)
   }
 
-  parties_are_circles(rankings, impasse, parties)
   prove every circle in impasse.circles {
     every member, party in parties { circle.has(member) == (party == circle[circle.size - 1]) }
   }
