@@ -7,8 +7,8 @@ part proofs/named, proofs/named_rooms
 import ./named_rules {
   accept_each_other, are_allowed, are_in_group, are_in_order, are_same_pairs, are_sorted,
   are_the_switches, are_to_blame, has_mistake, is_at_fault, is_in_order, is_odd_circle, is_pairing,
-  is_stable, is_stranger, is_switch, is_well_formed, leaves_no_two_alone, leaves_only,
-  lists_everyone_once, partner_in, spares_the_rest, times_listed,
+  is_stable, is_stranger, is_switch, is_well_formed, keeps_outside_pairs, leaves_no_two_alone,
+  leaves_only, lists_everyone_once, partner_in, spares_the_rest, times_listed,
 }
 import ./roommates { InvalidChoice, InvalidPair, InvalidVolunteer, Partners }
 import ./rules { are_apart, one_before, rank_in, single_of, sure_of, would_switch }
@@ -278,6 +278,15 @@ pub fn room_list_with_volunteers<Name: Key + Copy + Owned>(
     are_apart(result.circles) and every circle in result.circles { is_odd_circle(rankings, circle) }
   }
 
+  // It's `pair_up`'s stable pairing, or else has its circles and keeps its pairs outside them.
+  claim if succeeds and pair_up(rankings) returns plain {
+    match plain {
+      :stable(stable) => are_same_pairs(result.pairs, stable.pairs) and result.circles.is_empty()
+      :impossible(impasse) => result.circles == impasse.circles
+        and keeps_outside_pairs(impasse.circles, impasse.fallback.pairs, result.pairs)
+    }
+  }
+
   names = rankings.keys()
   by_number = numbered(names, rankings)
   numbers = volunteers.map(volunteer => number_of(rankings, volunteer))
@@ -313,6 +322,12 @@ pub fn room_list_with_volunteers<Name: Key + Copy + Owned>(
   proof named_singles_are_alone(
     names, circles, list.circles, volunteers, numbers, found.pairs, list.partners,
   )
+  proof if roommates.pair_up(by_number) returns outcome and outcome is :impossible(impasse) {
+    named_outside_pairs_are_kept(
+      names, circles, list.circles, impasse.fallback, found.pairs, list.partners,
+    )
+  }
+
   proof if circles.size > 0 { none_is_stable_by_name(rankings, names, by_number) }
 
   RoomList { pairs: found.pairs, alone: found.unpaired, circles, stepped_out, switches }

@@ -271,6 +271,17 @@ pub spec fn leaves_no_two_alone<Name: Key + Owned>(
   }
 }
 
+// Every pair of the fallback that's outside the circles is still a pair.
+pub spec fn keeps_outside_pairs<Name: Key + Owned>(
+  circles: [List<Name>],
+  fallback: [(Name, Name)],
+  pairs: [(Name, Name)],
+) -> Bool {
+  every pair in fallback {
+    pairs.has(pair) or any circle in circles { circle.has(pair.0) }
+  }
+}
+
 pub spec fn are_in_group<Name: Key + Owned>(
   rankings: Map<Name, List<Name>>,
   volunteers: [Name],

@@ -214,3 +214,18 @@ proof fn named_singles_are_alone<Name: Key + Owned>(
   claim every circle in listed { leaves_only(circle, single_of(circle, volunteers), pairs) }
   claim every circle in listed { spares_the_rest(circle, volunteers, pairs) }
 }
+
+proof fn named_outside_pairs_are_kept<Name: Key + Owned>(
+  names: [Name],
+  listed: [List<Name>],
+  circles: [List<Int>],
+  fallback: [Int?],
+  pairs: [(Name, Name)],
+  partners: [Int?],
+) {
+  require are_circles_of(listed, names, circles) and has_pairs(pairs, names, partners)
+  require rules.keeps_outside_pairs(circles, fallback, partners)
+  claim every before: List<(Name, Name)> {
+    if has_pairs(before, names, fallback) { keeps_outside_pairs(listed, before, pairs) }
+  }
+}
