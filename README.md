@@ -1,5 +1,5 @@
 # roommates
-Pairs the members of one group, such as roommates or study partners, by their rankings of one another. A pairing is *stable* if no two members would both rather have each other than what they got. This package finds one with Irving's algorithm. Some groups have none, and then it returns the odd circles of members who chase one another, and a fallback that leaves out one member of each. For an office that has to house people anyway, it also makes a final room list, and checks one that staff have edited.
+Pairs the members of one group, such as roommates or study partners, by their rankings of one another. A pairing is *stable* if no two members would both rather have each other than what they got. This package finds one with Irving's algorithm. Some groups have none, and then it returns the odd circles of members who chase one another, and a fallback that leaves out one member of each. For an office that has to house people anyway, it also makes a final room list, in which volunteers can take the single rooms, and checks one that staff have edited.
 
 Add it to a Stet program with `stet add PATH/TO/THIS/FOLDER local/roommates`.
 
@@ -87,13 +87,44 @@ The check takes pairs in any order, either way round, and they may leave anyone 
 
 In both answers, each pair and each switch appears once, with its earlier member first, sorted by that member and then the other. Those who are alone are in the group's order.
 
+## Volunteers for single rooms
+`room_list_with_volunteers` also takes those who wouldn't mind a single room, in the order that they came forward. Its answer is a room list like any other.
+
+```stet
+var rankings = Map<Text, List<Text>>()
+rankings["Ann"] = ["Bo", "Cy"]
+rankings["Bo"] = ["Cy", "Ann"]
+rankings["Cy"] = ["Ann", "Bo"]
+
+volunteers: List<Text> = ["Bo", "Ann"]
+list = named.room_list_with_volunteers(rankings, volunteers) catch roommates.InvalidVolunteer(invalid) {
+  Console.print("{invalid.volunteer} isn't in the group.")
+  return
+}
+
+Console.print("Pairs: {list.pairs}. Alone: {list.alone}.")  // Ann with Cy. Bo is alone, and not Cy.
+```
+
+By number:
+
+```stet
+expect roommates.room_list_with_volunteers([[1, 2], [2, 0], [0, 1]], [1, 0]).partners == [2, none, 0]
+```
+
+Volunteers change nothing if a stable pairing exists. Otherwise they change these of the rules above:
+- If a circle takes no offer, its volunteer steps out and stays alone, in place of its last member. Of several, it's the one who came forward first. Someone who's listed twice counts at their first place.
+- A side of an offer is *in need* if neither that member nor anyone in their circle is a volunteer. Offers with both sides in need are considered first, and then those with one. Within each lot, costs and ties are as above.
+- An offer with neither side in need is dropped, unless it's between two volunteers who would both be alone. Those offers are a last lot, so that no two who accept each other are both alone.
+
+So a volunteer may still get a roommate. A mistake in the rankings is refused first. Then a volunteer who isn't in the group makes the call fail with a `roommates.InvalidVolunteer`, which has the volunteer and their position in the list, counting from 0.
+
 ## What to expect
 - A ranking can be short or empty, and the group can be of any size. Two members are only paired if each ranks the other, so even a stable pairing may leave some alone.
 - A ranking that has a stranger, its own member or a repeat makes the call fail with a `roommates.InvalidChoice`, which says whose ranking it is and what's wrong.
 - A circle starts with whichever of its members comes first in the rankings. Each member prefers the next to the one before, and the last is the one whom `pair_up` leaves out.
 - Someone whom `pair_up` leaves out gets no partner, even if they and another member who has none would accept each other.
 - The same rankings, in the same order, always get the same answer. If several pairings are stable, it's one of them, and not necessarily the fairest.
-- Time and memory grow in proportion to the number of members, choices and pairs given. In `pair_up`, 3,000 numbered members who all rank one another take under a second, as do 500,000 who rank about eight each. With short Text names, each takes under two. A room list or a check may take twice those limits.
+- Time and memory grow in proportion to the number of members, choices, pairs and volunteers given. In `pair_up`, 3,000 numbered members who all rank one another take under a second, as do 500,000 who rank about eight each. With short Text names, each takes under two. A room list, with or without volunteers, or a check may take twice those limits.
 
 ## What's proved
 These hold for every call, by number and by name. They're proved of the algorithm itself, with no check of its answer at run time. The claims are at the top of each function, and their terms are in rules.stet and named_rules.stet.
@@ -109,16 +140,19 @@ Of `pair_up`:
 - Each circle starts with its member who comes first in the rankings. The circles, the named pairs and the unpaired all follow that order too.
 - Well-formed rankings always get an answer. Any others are refused, for a mistake that they really have. The call always ends, and never panics unless memory runs out.
 
-Of `room_list` and `check_pairs`:
+Of `room_list`, `room_list_with_volunteers` and `check_pairs`:
 - Partners always find each other acceptable, and nobody has two. Each member is either in a pair or alone, exactly once.
 - The switches are exactly the twos who would both rather have each other. None is missed, invented or repeated.
 - The pairs, the switches and those who are alone follow the group's order.
 - In a room list, no two who accept each other are both alone.
 - Every switch in a room list includes someone who stepped out, and that's one member of each circle.
 - A room list only has circles if no stable pairing exists. They're odd, and nobody is in two.
-- By number, a room list is `pair_up`'s stable pairing, or else has its circles and keeps its pairs outside them. Everyone in a circle who doesn't step out is paired with a neighbor.
+- Whoever volunteers, a room list is `pair_up`'s stable pairing, or else has its circles and keeps its pairs outside them.
+- By number, everyone in a circle who doesn't step out is paired with a neighbor.
+- If someone in a circle volunteered, everyone in it who didn't has a partner. Only a circle's first volunteer can be alone, or its last member if it has none.
+- With no volunteers, `room_list_with_volunteers` gives `room_list`'s answer.
 - The check gives back just the pairs that it was given.
-- Input with no mistake always gets an answer. Any other is refused for a mistake that it really has, and a pair is only blamed if the rankings have none. The call always ends, and never panics unless memory runs out.
+- Input with no mistake always gets an answer. Any other is refused for a mistake that it really has, and a pair or a volunteer is only blamed if the rankings have none. The call always ends, and never panics unless memory runs out.
 
 ### Where the proofs stop
 - By name, they cover keys that are a Text, an Int, or the sample record in proved.stet. To have them for another type, put a claim on your own function that calls the package, as slow/importer.sh does.
@@ -127,9 +161,9 @@ Of `room_list` and `check_pairs`:
 - They don't say which of several stable pairings is returned, or which of several mistakes is reported.
 
 ## What's only tested
-- The running time, by number and by name. test/large.stet runs seven groups of up to 1.2 million members, including both of the sizes above and some that are built to be slow. It fails if a call's best of five tries takes a second by number, or two by name. It holds the room list and the check to twice that on four groups, and slow/office.stet does on six more. A machine that's slower at a fixed job gets longer in proportion. Time that grew with the square of a group's size, or of a ranking's length, would be far over those limits.
-- Memory use. tests/memory.tests counts the bytes that a call asks for, in six shapes of group with up to 735 members. It allows 200 for each member and 50 for each choice, or 450 and 60 with short Text names. A room list or a check is allowed 400 and 150, or 900 and 160.
-- Which offers a room list takes, and so who steps out: their costs, the ties, and that a circle with no offer taken leaves its last member alone. tests/rooms.tests compares it with a slow, plain version of the rules above, for all groups of four and random groups of up to 65.
+- The running time, by number and by name. test/large.stet runs seven groups of up to 1.2 million members, including both of the sizes above and some that are built to be slow. It fails if a call's best of five tries takes a second by number, or two by name. It holds the room list and the check to twice that on four groups, and slow/office.stet does on six more, each also with a quarter of its members as volunteers. slow/office.stet has three where everyone volunteers, too. A machine that's slower at a fixed job gets longer in proportion. Time that grew with the square of a group's size, or of a ranking's length, would be far over those limits.
+- Memory use. tests/memory.tests counts the bytes that a call asks for, in six shapes of group with up to 735 members. It allows 200 for each member and 50 for each choice, or 450 and 60 with short Text names. A room list or a check is allowed 400 and 150, or 900 and 160, and that's so even if everyone volunteers, once each.
+- Which offers a room list takes, and so who steps out: their lots, their costs and the ties. tests/rooms.tests compares it with a slow, plain version of the rules above, for all groups of four and random groups of up to 65. It tries random volunteers too, and every order of volunteers in the groups of four that have a circle.
 - That members with names get the same pairing, room list and check as they would with numbers.
 - The wording of a mistake's message.
 
