@@ -127,17 +127,17 @@ So a volunteer may still get a roommate. A mistake in the rankings is refused fi
 - Time and memory grow in proportion to the number of members, choices, pairs and volunteers given. In `pair_up`, 3,000 numbered members who all rank one another take under a second, as do 500,000 who rank about eight each. With short Text names, each takes under two. A room list, with or without volunteers, or a check may take twice those limits.
 
 ## What's proved
-These hold for every call, by number and by name. They're proved of the algorithm itself, with no check of its answer at run time. The claims are at the top of each function, and their terms are in rules.stet and named_rules.stet.
+These hold for every call, by number and by name, apart from the gaps listed below. They're proved of the algorithm itself, with no check of its answer at run time. The claims are at the top of each function, and their terms are in rules.stet and named_rules.stet. *The group's order* is that of the members' numbers, or of the map's keys.
 
 Of `pair_up`:
 - Partners always find each other acceptable, and nobody has two.
 - Everyone is accounted for. By number, each member has one entry. By name, each is in the pairs, the unpaired or the left out exactly once, and no other name is.
 - In a stable pairing, no two members both prefer each other to their result.
 - Impossibility is only reported if no stable pairing exists, and always with at least one circle. Each circle is odd, each of its members prefers the next to the one before, and nobody is in two.
-- Each circle is to blame, since it has no way out. Say that everyone in a circle is sure of the member before them, and everyone else of their result in the fallback. Then nobody whom a circle's member would rather have would switch to them.
+- No circle has a way out. If one of its members would rather have someone than the member before them, that someone wouldn't switch. They'd keep their result in the fallback or, if they're in a circle too, the member before them.
 - The fallback leaves out exactly one member of each circle, the last, and is stable among those who remain.
-- Nobody is left out needlessly. No smaller set of members, whoever they are, could be left out so that the rest have a stable pairing.
-- Each circle starts with its member who comes first in the rankings. The circles, the named pairs and the unpaired all follow that order too.
+- Nobody is left out needlessly. No smaller set of members, whoever they are, could be left out so that the rest have a stable pairing. Some of the rest may still be unpaired.
+- Each circle starts with its earliest member in the group's order. The circles, the named pairs and the unpaired all follow that order too.
 - Well-formed rankings always get an answer. Any others are refused, for a mistake that they really have. The call always ends, and never panics unless memory runs out.
 
 Of `room_list`, `room_list_with_volunteers` and `check_pairs`:
@@ -145,19 +145,23 @@ Of `room_list`, `room_list_with_volunteers` and `check_pairs`:
 - The switches are exactly the twos who would both rather have each other. None is missed, invented or repeated.
 - The pairs, the switches and those who are alone follow the group's order.
 - In a room list, no two who accept each other are both alone.
-- Every switch in a room list includes someone who stepped out, and that's one member of each circle.
+- One member steps out of each circle, and the others are each paired with a neighbor in it.
+- Every switch in a room list includes someone who stepped out.
 - A room list only has circles if no stable pairing exists. They're odd, and nobody is in two.
 - Whoever volunteers, a room list is `pair_up`'s stable pairing, or else has its circles and keeps its pairs outside them.
-- By number, everyone in a circle who doesn't step out is paired with a neighbor.
-- If someone in a circle volunteered, everyone in it who didn't has a partner. Only a circle's first volunteer can be alone, or its last member if it has none.
+- If someone in a circle volunteered, everyone in it who didn't has a partner.
+- At most one member of a circle is alone. It's whichever of them volunteered first, or the last member if none did.
 - With no volunteers, `room_list_with_volunteers` gives `room_list`'s answer.
 - The check gives back just the pairs that it was given.
 - Input with no mistake always gets an answer. Any other is refused for a mistake that it really has, and a pair or a volunteer is only blamed if the rankings have none. The call always ends, and never panics unless memory runs out.
 
 ### Where the proofs stop
-- By name, they cover keys that are a Text, an Int, or the sample record in proved.stet. To have them for another type, put a claim on your own function that calls the package, as slow/importer.sh does.
+- That offers go first to those in need is only tested.
+- A volunteer only protects their own circle. Volunteering can change which offers are taken, so someone outside it may end up alone who would otherwise have had a partner. REVIEWS.md has an example.
+- That the rest of a circle are paired with neighbors is proved by number, and only tested by name.
+- By name, the proofs cover keys that are a Text, an Int, or the sample record in proved.stet. To have them for another type, put a claim on your own function that calls the package, as slow/importer.sh does.
 - A function of yours that calls the package can prove any of these claims, including `never panics` and `terminates`. But a program that says `must not panic` or `must terminate` can't be released with a call of the package, since Stet doesn't meet those lines from the package's claims.
-- They say that a call ends, but not how soon.
+- The proofs say that a call ends, but not how soon.
 - They don't say which of several stable pairings is returned, or which of several mistakes is reported.
 
 ## What's only tested
