@@ -289,6 +289,80 @@ test "with neither side in need, two are only paired if they'd both be alone" {
   expect room_list_with_volunteers(four(), ["Ann", "Di"]).pairs == [("Ann", "Di"), ("Bo", "Cy")]
 }
 
+fn eight() -> Map<Text, List<Text>> {
+  group([
+    "Ann Bo Cy Gus", "Bo Cy Ann Di", "Cy Ann Bo", "Di Ed Flo Bo Hal", "Ed Flo Di", "Flo Di Ed",
+    "Gus Ann", "Hal Ann Di",
+  ])
+}
+
+test "offers go by cost alone if that leaves fewer alone who didn't volunteer" {
+  expect room_list_with_volunteers(eight(), ["Gus"]) == RoomList {
+    pairs: [("Ann", "Gus"), ("Bo", "Cy"), ("Di", "Hal"), ("Ed", "Flo")],
+    alone: [],
+    circles: [["Ann", "Bo", "Cy"], ["Di", "Ed", "Flo"]],
+    stepped_out: ["Ann", "Di"],
+    switches: [("Ann", "Cy"), ("Di", "Flo")],
+  }
+
+  expect room_list_with_volunteers(eight(), ["Gus"]) == room_list(eight())
+}
+
+test "a circle that then takes no offer still leaves its volunteer alone" {
+  var rankings = eight()
+  for member, ranking in group(["Ivy Jo Kit", "Jo Kit Ivy", "Kit Ivy Jo"]) {
+    rankings[member] = ranking
+  }
+
+  expect room_list_with_volunteers(rankings, ["Gus", "Jo"]) == RoomList {
+    pairs: [("Ann", "Gus"), ("Bo", "Cy"), ("Di", "Hal"), ("Ed", "Flo"), ("Ivy", "Kit")],
+    alone: ["Jo"],
+    circles: [["Ann", "Bo", "Cy"], ["Di", "Ed", "Flo"], ["Ivy", "Jo", "Kit"]],
+    stepped_out: ["Ann", "Di", "Jo"],
+    switches: [("Ann", "Cy"), ("Di", "Flo"), ("Ivy", "Jo")],
+  }
+
+  expect room_list(rankings).alone == ["Kit"]
+}
+
+test "offers go by need if that spares as many, though more volunteers are alone" {
+  expect room_list_with_volunteers(eight(), ["Gus", "Hal"]) == RoomList {
+    pairs: [("Ann", "Cy"), ("Bo", "Di"), ("Ed", "Flo")],
+    alone: ["Gus", "Hal"],
+    circles: [["Ann", "Bo", "Cy"], ["Di", "Ed", "Flo"]],
+    stepped_out: ["Bo", "Di"],
+    switches: [("Ann", "Bo"), ("Di", "Flo")],
+  }
+}
+
+test "offers go by need if that spares more" {
+  rankings = group([
+    "Ann Bo Cy Gus", "Bo Cy Ann Di", "Cy Ann Bo", "Di Ed Flo Bo", "Ed Flo Di", "Flo Di Ed",
+    "Gus Ann",
+  ])
+  expect room_list_with_volunteers(rankings, ["Gus"]) == RoomList {
+    pairs: [("Ann", "Cy"), ("Bo", "Di"), ("Ed", "Flo")],
+    alone: ["Gus"],
+    circles: [["Ann", "Bo", "Cy"], ["Di", "Ed", "Flo"]],
+    stepped_out: ["Bo", "Di"],
+    switches: [("Ann", "Bo"), ("Di", "Flo")],
+  }
+}
+
+test "a room list needn't house the most people possible" {
+  rankings = group([
+    "Ann Bo Cy Gus", "Bo Cy Ann Hal", "Cy Ann Bo", "Di Ed Flo Gus", "Ed Flo Di", "Flo Di Ed",
+    "Gus Ann Di", "Hal Bo",
+  ])
+  expect room_list_with_volunteers(rankings, []) == RoomList {
+    pairs: [("Ann", "Gus"), ("Bo", "Cy"), ("Di", "Ed")],
+    alone: ["Flo", "Hal"],
+    circles: [["Ann", "Bo", "Cy"], ["Di", "Ed", "Flo"]],
+    stepped_out: ["Ann", "Flo"],
+    switches: [("Ann", "Cy"), ("Ed", "Flo")],
+  }
+}
+
 test "a volunteer doesn't change a stable pairing" {
   expect room_list_with_volunteers(stable_three(), ["Ann"]) == RoomList {
     pairs: [("Ann", "Bo")],

@@ -215,6 +215,71 @@ test "but two volunteers who accept each other aren't both left alone" {
   expect room_list_with_volunteers(two_rings, [0, 6]).partners == [none, 2, 1, 6, 5, 4, 3]
 }
 
+// There are two circles, and 6 and 7 are unpaired. Only 0 accepts 6, and only 3 accepts 7.
+const eight: List<List<Int>> = [
+  [1, 2, 6],
+  [2, 0, 3],
+  [0, 1],
+  [4, 5, 1, 7],
+  [5, 3],
+  [3, 4],
+  [0],
+  [0, 3],
+]
+
+test "offers go by cost alone if that leaves fewer alone who didn't volunteer" {
+  expect room_list_with_volunteers(eight, [6]) == RoomList {
+    partners: [6, 2, 1, 7, 5, 4, 0, 3],
+    circles: [[0, 1, 2], [3, 4, 5]],
+    stepped_out: [0, 3],
+    switches: [(0, 2), (3, 5)],
+  }
+
+  expect room_list_with_volunteers(eight, [6]) == room_list(eight)
+}
+
+test "a circle that then takes no offer still leaves its volunteer alone" {
+  rankings = eight + [[9, 10], [10, 8], [8, 9]]
+  expect room_list_with_volunteers(rankings, [6, 9]) == RoomList {
+    partners: [6, 2, 1, 7, 5, 4, 0, 3, 10, none, 8],
+    circles: [[0, 1, 2], [3, 4, 5], [8, 9, 10]],
+    stepped_out: [0, 3, 9],
+    switches: [(0, 2), (3, 5), (8, 9)],
+  }
+
+  expect room_list(rankings).partners == [6, 2, 1, 7, 5, 4, 0, 3, 9, 8, none]
+}
+
+test "offers go by need if that spares as many, though more volunteers are alone" {
+  expect room_list_with_volunteers(eight, [6, 7]) == RoomList {
+    partners: [2, 3, 0, 1, 5, 4, none, none],
+    circles: [[0, 1, 2], [3, 4, 5]],
+    stepped_out: [1, 3],
+    switches: [(0, 1), (3, 5)],
+  }
+}
+
+test "offers go by need if that spares more" {
+  var rankings = copy eight[..7]
+  rankings[3] = [4, 5, 1]
+  expect room_list_with_volunteers(rankings, [6]) == RoomList {
+    partners: [2, 3, 0, 1, 5, 4, none],
+    circles: [[0, 1, 2], [3, 4, 5]],
+    stepped_out: [1, 3],
+    switches: [(0, 1), (3, 5)],
+  }
+}
+
+test "a room list needn't house the most people possible" {
+  rankings: List<List<Int>> = [[1, 2, 6], [2, 0, 7], [0, 1], [4, 5, 6], [5, 3], [3, 4], [0, 3], [1]]
+  expect room_list_with_volunteers(rankings, []) == RoomList {
+    partners: [6, 2, 1, 4, 3, none, 0, none],
+    circles: [[0, 1, 2], [3, 4, 5]],
+    stepped_out: [0, 5],
+    switches: [(0, 2), (4, 5)],
+  }
+}
+
 test "a volunteer doesn't change a stable pairing" {
   expect room_list_with_volunteers(stable_three, [0])
     == RoomList { partners: [1, 0, none], circles: [], stepped_out: [], switches: [] }
