@@ -6,7 +6,7 @@ part proofs/named, proofs/named_rooms
 
 import ./named_rules {
   accept_each_other, are_allowed, are_in_group, are_in_order, are_same_pairs, are_sorted,
-  are_the_switches, are_to_blame, has_mistake, is_at_fault, is_in_order, is_odd_circle, is_pairing,
+  are_the_switches, are_to_blame, count_unwilling, has_mistake, is_at_fault, is_in_order, is_odd_circle, is_pairing,
   is_stable, is_stranger, is_switch, is_well_formed, keeps_outside_pairs, leaves_no_two_alone,
   leaves_only, lists_everyone_once, partner_in, spares_the_rest, times_listed,
 }
@@ -205,6 +205,13 @@ pub fn room_list<Name: Key + Copy + Owned>(rankings: Map<Name, List<Name>>) -> R
 
   // It's the room list with no volunteers.
   claim if succeeds and room_list_with_volunteers(rankings, []) returns list { result == list }
+
+  // Whoever volunteers, no more of the others are alone than in this list.
+  claim every volunteers: List<Name> {
+    if succeeds and room_list_with_volunteers(rankings, volunteers) returns list {
+      count_unwilling(list.alone, volunteers) <= count_unwilling(result.alone, volunteers)
+    }
+  }
 
   room_list_with_volunteers(rankings, []) catch InvalidVolunteer(_) {
     panic("there are no volunteers to refuse")

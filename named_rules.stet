@@ -321,3 +321,8 @@ pub spec fn leaves_only<Name: Key + Owned>(
 ) -> Bool {
   every member in circle { single == member or partner_in(pairs, member) is not none }
 }
+
+// How many of those who are alone didn't volunteer.
+pub spec fn count_unwilling<Name: Key + Owned>(alone: [Name], volunteers: [Name]) -> Int {
+  alone.count(member => not volunteers.has(member))
+}

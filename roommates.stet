@@ -13,7 +13,7 @@ import ./rooms/offers
 import ./rooms/switches
 import ./rules {
   are_allowed, are_apart, are_in_group, are_in_order, are_sorted, are_the_switches, are_to_blame,
-  has_just, has_mistake, is_at_fault, is_odd_circle, is_pairing, is_stable, is_stranger,
+  count_unwilling, has_just, has_mistake, is_at_fault, is_odd_circle, is_pairing, is_stable, is_stranger,
   is_well_formed, keeps_outside_pairs, leaves_no_two_alone, leaves_only, pairs_off_without,
   single_of, spares_the_rest,
 }
@@ -212,6 +212,13 @@ pub fn room_list(rankings: [List<Int>]) -> RoomList fails InvalidChoice<Int> {
 
   // It's the room list with no volunteers.
   claim if succeeds and room_list_with_volunteers(rankings, []) returns list { result == list }
+
+  // Whoever volunteers, no more of the others are alone than in this list.
+  claim every volunteers: List<Int> {
+    if succeeds and room_list_with_volunteers(rankings, volunteers) returns list {
+      count_unwilling(list.partners, volunteers) <= count_unwilling(result.partners, volunteers)
+    }
+  }
 
   room_list_with_volunteers(rankings, []) catch InvalidVolunteer(_) {
     panic("there are no volunteers to refuse")

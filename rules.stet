@@ -296,3 +296,10 @@ pub spec fn leaves_only(circle: [Int], single: Int?, partners: [Int?]) -> Bool {
     single == member or (0 <= member < partners.size and partners[member] is not none)
   }
 }
+
+// How many members are alone, though they didn't volunteer.
+pub spec fn count_unwilling(partners: [Int?], volunteers: [Int]) -> Int {
+  range_list(0, partners.size).count(member => {
+    partners.get(member) == some(none) and not volunteers.has(member)
+  })
+}

@@ -147,11 +147,19 @@ fn plain_room_list(rankings: [List<Int>], volunteers: [Int]) -> RoomList {
   RoomList { partners, circles, stepped_out, switches: plain_switches(rankings, partners) }
 }
 
+// Lists those who are alone, though they didn't volunteer.
+fn unwilling(list: RoomList, volunteers: [Int]) -> List<Int> {
+  everyone = List.filled_by(list.partners.size, member => member)
+  everyone.filter(member => list.partners[member] is none and not volunteers.has(member))
+}
+
 // Returns the room list, once it has matched the plain one and kept the rules that must hold.
 fn checked_room_list(rankings: [List<Int>], volunteers: [Int] = []) -> RoomList {
   list = roommates.room_list_with_volunteers(rankings, volunteers)
   expect list == plain_room_list(rankings, volunteers)
-  if volunteers.is_empty() { expect list == roommates.room_list(rankings) }
+  usual = roommates.room_list(rankings)
+  if volunteers.is_empty() { expect list == usual }
+  expect unwilling(list, volunteers).size <= unwilling(usual, volunteers).size
   for circle in list.circles {
     if circle.any(member => volunteers.has(member)) {
       expect circle.all(member => volunteers.has(member) or list.partners[member] is not none)
@@ -266,6 +274,16 @@ test "so do groups with many circles and volunteers, who take many of the single
   }
 
   expect housed_count > 150 and alone_count > 300
+}
+
+// A volunteer who's unpaired in the fallback moves the most offers, so these groups have many.
+test "nobody's volunteering leaves more of the others alone" {
+  set_time_limit(120s)
+  var rng = random.new(6)
+  for round in 0..600 {
+    rankings = rings_with_offers(edit rng, 8 + round % 20)
+    for volunteer in 0..rankings.size { _ = checked_room_list(rankings, [volunteer]) }
+  }
 }
 
 // The ids go down as the numbers go up, so that sorting by them would show.
