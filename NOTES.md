@@ -1,11 +1,7 @@
 # Notes
 
 ## Open questions
-- Should two volunteers who accept each other both get single rooms? The volunteers' ticket only
-  considers offers with a side in need, which could leave both alone, against rule 10. It doesn't
-  name that rule, so the rule stands: those two are paired, after every other offer. For example,
-  take Ann: Bo, Cy, Di. Bo: Cy, Ann, Di. Cy: Ann, Bo, Di. Di: Ann, Bo. With Ann and Di as the
-  volunteers, Ann–Di is a pair. With Cy and Di, both are alone, since Di doesn't accept Cy.
+None.
 
 ## Rules that must always hold
 Of every call:
@@ -26,7 +22,7 @@ Of `pair_up`:
 
 Of a room list, with or without volunteers, and of `check_pairs`:
 
-10. In a room list, no two of us who accept each other are both alone.
+10. In a room list, no two of us who accept each other are both alone, even if both volunteered.
 11. The switches are exactly the twos who would both rather have each other than what they got.
 12. Every switch in a room list includes someone who stepped out of a circle.
 13. The check changes nobody's partner.
@@ -36,6 +32,8 @@ Of volunteers:
 14. If I didn't volunteer and someone in my circle did, I have a partner.
 15. Volunteers never change the circles, or split a pair of the fallback that's outside them.
 16. With no volunteers, the room list is just `room_list`'s.
+17. Of those of us who didn't volunteer, no more are alone than if nobody had.
+18. Offers go by need, unless going by cost alone leaves fewer of us alone who didn't volunteer.
 
 ## Other rules
 - Having any acceptable partner is better than having none.

@@ -81,7 +81,7 @@ If a stable pairing exists, the room list is `pair_up`'s. Otherwise:
 - Offers are considered cheapest first. A tie goes to the one whose earlier member comes first in the group, and then likewise by its other member. An offer becomes a pair, unless either member, or anyone in either's circle, has already taken one.
 - One member *steps out* of each circle: the one who took an offer, or else its last, who stays alone. The others pair off with their neighbors, starting just after that member.
 
-**A room list isn't stable when it has circles.** It also needn't house the most people possible, or have the fewest switches.
+**A room list isn't stable when it has circles.** It also needn't house the most people possible, or have the fewest switches, and it gives no hint that a better list exists.
 
 The check takes pairs in any order, either way round, and they may leave anyone alone. It refuses a mistake in the rankings first. Then it fails with a `roommates.InvalidPair` if the list has a stranger (`:not_a_member`), someone paired with themself (`:themself`), someone in two pairs or a repeated pair (`:in_two_pairs`), or partners who don't both accept each other (`:not_accepted`). That has the pair at fault, and its position in the list, counting from 0.
 
@@ -116,7 +116,11 @@ Volunteers change nothing if a stable pairing exists. Otherwise they change thes
 - A side of an offer is *in need* if neither that member nor anyone in their circle is a volunteer. Offers with both sides in need are considered first, and then those with one. Within each lot, costs and ties are as above.
 - An offer with neither side in need is dropped, unless it's between two volunteers who would both be alone. Those offers are a last lot, so that no two who accept each other are both alone.
 
-So a volunteer may still get a roommate. A mistake in the rankings is refused first. Then a volunteer who isn't in the group makes the call fail with a `roommates.InvalidVolunteer`, which has the volunteer and their position in the list, counting from 0.
+That list goes *by need*. It's compared with one that goes *by cost*, where all offers are considered by their costs and ties alone, as they are with no volunteers. There too, a circle that takes no offer has its first volunteer step out, or else its last member. You get the list by cost only if it leaves fewer members alone who didn't volunteer. On a tie, you get the list by need.
+
+So of those who didn't volunteer, no more are alone than if nobody had. **This protects the number who are alone, and not each person.** Someone who'd have had a roommate may be alone in another's place. The comparison is only with having no volunteers, so one more volunteer can still leave more alone than the earlier ones did.
+
+A volunteer may still get a roommate. A mistake in the rankings is refused first. Then a volunteer who isn't in the group makes the call fail with a `roommates.InvalidVolunteer`, which has the volunteer and their position in the list, counting from 0.
 
 ## What to expect
 - A ranking can be short or empty, and the group can be of any size. Two members are only paired if each ranks the other, so even a stable pairing may leave some alone.
@@ -150,14 +154,14 @@ Of `room_list`, `room_list_with_volunteers` and `check_pairs`:
 - A room list only has circles if no stable pairing exists. They're odd, and nobody is in two.
 - Whoever volunteers, a room list is `pair_up`'s stable pairing, or else has its circles and keeps its pairs outside them.
 - If someone in a circle volunteered, everyone in it who didn't has a partner.
+- Whoever volunteers, no more of the others are alone than in `room_list`'s answer. This claim is on `room_list`.
 - At most one member of a circle is alone. It's whichever of them volunteered first, or the last member if none did.
 - With no volunteers, `room_list_with_volunteers` gives `room_list`'s answer.
 - The check gives back just the pairs that it was given.
 - Input with no mistake always gets an answer. Any other is refused for a mistake that it really has, and a pair or a volunteer is only blamed if the rankings have none. The call always ends, and never panics unless memory runs out.
 
 ### Where the proofs stop
-- That offers go first to those in need is only tested.
-- A volunteer only protects their own circle. Volunteering can change which offers are taken, so someone outside it may end up alone who would otherwise have had a partner. REVIEWS.md has an example.
+- That offers go first to those in need, and that the list by need is given unless the one by cost spares more, are only tested.
 - That the rest of a circle are paired with neighbors is proved by number, and only tested by name.
 - By name, the proofs cover keys that are a Text, an Int, or the sample record in proved.stet. To have them for another type, put a claim on your own function that calls the package, as slow/importer.sh does.
 - A function of yours that calls the package can prove any of these claims, including `never panics` and `terminates`. But a program that says `must not panic` or `must terminate` can't be released with a call of the package, since Stet doesn't meet those lines from the package's claims.
@@ -167,7 +171,7 @@ Of `room_list`, `room_list_with_volunteers` and `check_pairs`:
 ## What's only tested
 - The running time, by number and by name. test/large.stet runs seven groups of up to 1.2 million members, including both of the sizes above and some that are built to be slow. It fails if a call's best of five tries takes a second by number, or two by name. It holds the room list and the check to twice that on four groups, and slow/office.stet does on six more, each also with a quarter of its members as volunteers. slow/office.stet has three where everyone volunteers, too. A machine that's slower at a fixed job gets longer in proportion. Time that grew with the square of a group's size, or of a ranking's length, would be far over those limits.
 - Memory use. tests/memory.tests counts the bytes that a call asks for, in six shapes of group with up to 735 members. It allows 200 for each member and 50 for each choice, or 450 and 60 with short Text names. A room list or a check is allowed 400 and 150, or 900 and 160, and that's so even if everyone volunteers, once each.
-- Which offers a room list takes, and so who steps out: their lots, their costs and the ties. tests/rooms.tests compares it with a slow, plain version of the rules above, for all groups of four and random groups of up to 65. It tries random volunteers too, and every order of volunteers in the groups of four that have a circle.
+- Which offers a room list takes, and so who steps out: their lots, their costs, the ties, and the choice between the two lists. tests/rooms.tests compares it with a slow, plain version of the rules above, for all groups of four and random groups of up to 65. It tries random volunteers too, each member in turn as the only one, and every order of volunteers in the groups of four that have a circle.
 - That members with names get the same pairing, room list and check as they would with numbers.
 - The wording of a mistake's message.
 

@@ -6,9 +6,9 @@ part proofs/named, proofs/named_rooms
 
 import ./named_rules {
   accept_each_other, are_allowed, are_in_group, are_in_order, are_same_pairs, are_sorted,
-  are_the_switches, are_to_blame, count_unwilling, has_mistake, is_at_fault, is_in_order, is_odd_circle, is_pairing,
-  is_stable, is_stranger, is_switch, is_well_formed, keeps_outside_pairs, leaves_no_two_alone,
-  leaves_only, lists_everyone_once, partner_in, spares_the_rest, times_listed,
+  are_the_switches, are_to_blame, count_unwilling, has_mistake, is_at_fault, is_in_order,
+  is_odd_circle, is_pairing, is_stable, is_stranger, is_switch, is_well_formed, keeps_outside_pairs,
+  leaves_no_two_alone, leaves_only, lists_everyone_once, partner_in, spares_the_rest, times_listed,
 }
 import ./roommates { InvalidChoice, InvalidPair, InvalidVolunteer, Partners }
 import ./rules { are_apart, one_before, rank_in, single_of, sure_of, would_switch }
@@ -213,6 +213,8 @@ pub fn room_list<Name: Key + Copy + Owned>(rankings: Map<Name, List<Name>>) -> R
     }
   }
 
+  proof volunteers_leave_no_more_alone(rankings)
+
   room_list_with_volunteers(rankings, []) catch InvalidVolunteer(_) {
     panic("there are no volunteers to refuse")
   }
@@ -296,7 +298,7 @@ pub fn room_list_with_volunteers<Name: Key + Copy + Owned>(
 
   names = rankings.keys()
   by_number = numbered(names, rankings)
-  numbers = volunteers.map(volunteer => number_of(rankings, volunteer))
+  numbers = numbers_of(rankings, volunteers)
   proof well_formed_alike(rankings, names, by_number)
   proof in_group_alike(rankings, names, by_number, numbers, volunteers)
   list = roommates.room_list_with_volunteers(by_number, numbers) catch refusal {
@@ -439,6 +441,17 @@ fn number_of<Name: Key + Copy + Owned>(rankings: Map<Name, List<Name>>, name: Na
   rankings.position(name) else -1
 }
 
+fn numbers_of<Name: Key + Copy + Owned>(
+  rankings: Map<Name, List<Name>>,
+  listed: [Name],
+) -> List<Int> {
+  claim result.size == listed.size
+    and every at, number in result { stands_for(number, rankings.keys(), listed[at]) }
+  claim never panics
+
+  listed.map(name => number_of(rankings, name))
+}
+
 fn numbered_pairs<Name: Key + Copy + Owned>(
   rankings: Map<Name, List<Name>>,
   pairs: [(Name, Name)],
@@ -478,12 +491,14 @@ fn pairing<Name: Key + Copy + Owned>(
   claim has_pairs(result.pairs, names, partners)
     and is_in_order(names, result.pairs, result.unpaired)
   claim has_listed(result.pairs, result.unpaired, names, partners, left_out, names.size)
+  claim if left_out.is_empty() { result.unpaired == alone_among(names, partners, names.size) }
   claim never panics
 
   excluded = Set.of(left_out)
   var pairs = List<(Name, Name)>(), unpaired = List<Name>()
   for member, entry in partners {
     invariant has_listed(pairs, unpaired, names, partners, left_out, member)
+    invariant if left_out.is_empty() { unpaired == alone_among(names, partners, member) }
 
     // Both lists stay in order, since each only has members who came before this one.
     invariant is_in_order(names, pairs, unpaired)

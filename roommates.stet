@@ -4,6 +4,8 @@
 
 pub module
 
+part proofs/roommates
+
 import ./irving/circles
 import ./irving/group
 import ./irving/proofs/impossible
@@ -13,9 +15,9 @@ import ./rooms/offers
 import ./rooms/switches
 import ./rules {
   are_allowed, are_apart, are_in_group, are_in_order, are_sorted, are_the_switches, are_to_blame,
-  count_unwilling, has_just, has_mistake, is_at_fault, is_odd_circle, is_pairing, is_stable, is_stranger,
-  is_well_formed, keeps_outside_pairs, leaves_no_two_alone, leaves_only, pairs_off_without,
-  single_of, spares_the_rest,
+  count_unwilling, has_just, has_mistake, is_at_fault, is_odd_circle, is_pairing, is_stable,
+  is_stranger, is_well_formed, keeps_outside_pairs, leaves_no_two_alone, leaves_only,
+  pairs_off_without, single_of, spares_the_rest,
 }
 
 pub type Mistake = not_a_member | themself | repeated
@@ -220,6 +222,8 @@ pub fn room_list(rankings: [List<Int>]) -> RoomList fails InvalidChoice<Int> {
     }
   }
 
+  proof if is_well_formed(rankings) { volunteers_leave_no_more_alone(rankings) }
+
   room_list_with_volunteers(rankings, []) catch InvalidVolunteer(_) {
     panic("there are no volunteers to refuse")
   }
@@ -295,8 +299,10 @@ pub fn room_list_with_volunteers(rankings: [List<Int>], volunteers: [Int]) -> Ro
   }
 
   outcome = pair_up(rankings)
-  for at, volunteer in volunteers {
-    if not 0 <= volunteer < rankings.size { fail InvalidVolunteer { at, volunteer } }
+
+  // This isn't a loop, since the proof of `room_list` has to read this code, and can't through one.
+  if volunteers.find_where(volunteer => not 0 <= volunteer < rankings.size) is some(at) {
+    fail InvalidVolunteer { at, volunteer: volunteers[at] }
   }
 
   match outcome {

@@ -270,6 +270,13 @@ test "offers go by need if that spares more" {
   }
 }
 
+test "one more volunteer can leave more alone than the first did, but not than with none" {
+  rankings: List<List<Int>> = [[1, 2], [2, 0, 7], [0, 1, 6], [4, 5], [5, 3, 7], [3, 4], [2], [1, 4]]
+  expect room_list(rankings).partners == [2, 7, 0, 4, 3, none, none, 1]
+  expect room_list_with_volunteers(rankings, [1]).partners == [1, 0, 6, 5, 7, 3, 2, 4]
+  expect room_list_with_volunteers(rankings, [1, 5]).partners == [2, 7, 0, 4, 3, none, none, 1]
+}
+
 test "a room list needn't house the most people possible" {
   rankings: List<List<Int>> = [[1, 2, 6], [2, 0, 7], [0, 1], [4, 5, 6], [5, 3], [3, 4], [0, 3], [1]]
   expect room_list_with_volunteers(rankings, []) == RoomList {

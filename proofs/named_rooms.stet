@@ -229,3 +229,72 @@ proof fn named_outside_pairs_are_kept<Name: Key + Owned>(
     if has_pairs(before, names, fallback) { keeps_outside_pairs(listed, before, pairs) }
   }
 }
+
+// The names of those before `done` who have no partner.
+spec fn alone_among<Name: Key + Owned>(names: [Name], partners: [Int?], done: Int) -> [Name] {
+  decreases done
+
+  if not (0 < done <= names.size and done <= partners.size) { return [] }
+  before = alone_among(names, partners, done - 1)
+  if partners[done - 1] is none { before + [names[done - 1]] } else { before }
+}
+
+proof fn unwilling_alike<Name: Key + Owned>(
+  names: [Name],
+  partners: [Int?],
+  volunteers: [Name],
+  numbers: [Int],
+  done: Int,
+) {
+  require names.all_distinct(name => name) and are_names_of(volunteers, names, numbers)
+  require partners.size == names.size and 0 <= done <= names.size
+  claim count_unwilling(alone_among(names, partners, done), volunteers)
+    == range_list(0, done).count(member => {
+      partners.get(member) == some(none) and not numbers.has(member)
+    })
+
+  decreases done
+
+  if done > 0 {
+    unwilling_alike(names, partners, volunteers, numbers, done - 1)
+    prove volunteers.has(names[done - 1]) == numbers.has(done - 1)
+  }
+}
+
+// A room list by name leaves alone just those whom the same call by number does.
+proof fn alone_alike<Name: Key + Copy + Owned>(
+  rankings: Map<Name, List<Name>>,
+  volunteers: [Name],
+) {
+  claim if room_list_with_volunteers(rankings, volunteers) returns listed {
+    numbered(rankings.keys(), rankings) returns by_number
+      and roommates.room_list_with_volunteers(
+        by_number,
+        numbers_of(rankings, volunteers),
+      ) returns list
+      and listed.alone == alone_among(rankings.keys(), list.partners, rankings.size)
+  }
+
+  unfold room_list_with_volunteers
+}
+
+proof fn volunteers_leave_no_more_alone<Name: Key + Copy + Owned>(rankings: Map<Name, List<Name>>) {
+  claim every volunteers: List<Name> {
+    if room_list_with_volunteers(rankings, volunteers) returns list
+        and room_list_with_volunteers(rankings, []) returns usual {
+      count_unwilling(list.alone, volunteers) <= count_unwilling(usual.alone, volunteers)
+    }
+  } by {
+    alone_alike(rankings, volunteers)
+    alone_alike(rankings, [])
+    names = rankings.keys()
+    numbers = numbers_of(rankings, volunteers)
+    prove numbers_of(rankings, []) == []
+    if numbered(names, rankings) returns by_number
+        and roommates.room_list_with_volunteers(by_number, numbers) returns list
+        and roommates.room_list(by_number) returns usual {
+      unwilling_alike(names, list.partners, volunteers, numbers, names.size)
+      unwilling_alike(names, usual.partners, volunteers, numbers, names.size)
+    }
+  }
+}

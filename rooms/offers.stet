@@ -10,19 +10,40 @@ import ../irving/circles { pair_off }
 import ../irving/group { Choice, is_index_of, unranked }
 import ../roommates { Impasse, Partners }
 import ../rules {
-  accept_each_other, are_apart, are_in_group, are_neighbors, are_to_blame, is_in_any, is_odd_circle,
-  is_pairing, is_stable, is_switch, is_well_formed, keeps_outside_pairs, leaves_no_two_alone,
-  leaves_only, one_before, pairs_off_without, rank_in, single_of, sure_of, would_switch,
+  accept_each_other, are_apart, are_in_group, are_neighbors, are_to_blame, count_unwilling,
+  is_in_any, is_odd_circle, is_pairing, is_stable, is_switch, is_well_formed, keeps_outside_pairs,
+  leaves_no_two_alone, leaves_only, one_before, pairs_off_without, rank_in, single_of, sure_of,
+  would_switch,
 }
 
 pub data Housing { partners: Partners, stepped_out: List<Int> }
 
-// Two members of different parties who accept each other. Lower turns are considered first.
-data Offer { earlier: Int, later: Int, turn: Int }
+// Two members of different parties who accept each other.
+data Offer { earlier: Int, later: Int, cost: Int }
 
-// Offers are considered in these lots, in this order. A party is *in need* if it has no volunteer.
-type Lot = both_in_need | one_in_need | both_would_be_alone
+// When offers go by need, they're considered in these lots, in this order. A party is *in need* if
+// it has no volunteer.
+type Lot = both_in_need | one_in_need | both_would_be_alone | dropped
 
+// The rules that a housing keeps, whoever has volunteered.
+pub spec fn is_housing_of(rankings: [List<Int>], impasse: Impasse, housing: Housing) -> Bool {
+  is_pairing(rankings, housing.partners)
+    and leaves_no_two_alone(rankings, housing.partners)
+    and keeps_outside_pairs(impasse.circles, impasse.fallback, housing.partners)
+    and housing.stepped_out.size == impasse.circles.size
+    and (every at, circle in impasse.circles {
+      pairs_off_without(circle, housing.stepped_out[at], housing.partners)
+    })
+    and every one in 0..rankings.size {
+      every other in 0..rankings.size {
+        if is_switch(rankings, housing.partners, one, other) {
+          housing.stepped_out.has(one) or housing.stepped_out.has(other)
+        }
+      }
+    }
+}
+
+// Offers go by need, unless going by cost alone leaves fewer alone who didn't volunteer.
 pub fn house(
   rankings: [List<Int>],
   choices: [List<Choice>],
@@ -31,22 +52,9 @@ pub fn house(
 ) -> Housing {
   proved require is_impasse_of(rankings, impasse) and is_index_of(choices, rankings)
   proved require are_in_group(rankings, volunteers)
-  claim is_pairing(rankings, result.partners) and leaves_no_two_alone(rankings, result.partners)
-  claim keeps_outside_pairs(impasse.circles, impasse.fallback, result.partners)
-  claim result.stepped_out.size == impasse.circles.size and every at, circle in impasse.circles {
-    pairs_off_without(circle, result.stepped_out[at], result.partners)
-  }
-
+  claim is_housing_of(rankings, impasse, result)
   claim every circle in impasse.circles {
     leaves_only(circle, single_of(circle, volunteers), result.partners)
-  }
-
-  claim every one in 0..rankings.size {
-    every other in 0..rankings.size {
-      if is_switch(rankings, result.partners, one, other) {
-        result.stepped_out.has(one) or result.stepped_out.has(other)
-      }
-    }
   }
 
   claim never panics
@@ -55,15 +63,56 @@ pub fn house(
   proof parties_are_circles(rankings, impasse, parties)
   volunteer_of = first_volunteers(parties, volunteers)
   proof singles_are_found(rankings, impasse, parties, volunteers, volunteer_of)
-  var partners = List.filled_by(parties.size, member => {
-    if parties[member] is none { impasse.fallback[member] } else { none }
-  })
+  offers = cheapest_first(offers_among(rankings, choices, parties))
+  by_cost = house_in_turn(rankings, impasse, parties, volunteer_of, offers)
 
-  offers = in_turn(offers_among(rankings, choices, parties, volunteer_of))
-  prove are_offers(rankings, parties, volunteer_of, offers, rankings.size)
-  take_offers(rankings, offers, parties, edit partners)
+  // With no volunteers, every offer is in the first lot.
+  if volunteers.is_empty() { return by_cost }
 
-  // Some offers are in no lot, but never one whose members could both end up alone.
+  by_need =
+    house_in_turn(rankings, impasse, parties, volunteer_of, in_lots(offers, parties, volunteer_of))
+  spares_more = by_cost.unwilling_count(volunteers) < by_need.unwilling_count(volunteers)
+  if spares_more { by_cost } else { by_need }
+}
+
+// Returns how many are alone, though they didn't volunteer.
+fn Housing.unwilling_count(self, volunteers: [Int]) -> Int {
+  claim result == count_unwilling(@partners, volunteers)
+  claim never panics
+
+  willing = Set.of(volunteers)
+  everyone = List.filled_by(@partners.size, member => member)
+  everyone.count(member => @partners[member] is none and not willing.has(member))
+}
+
+// Considers these offers in the order given, and then has one member step out of each circle.
+fn house_in_turn(
+  rankings: [List<Int>],
+  impasse: Impasse,
+  parties: [Int?],
+  volunteer_of: [Int?],
+  offers: [Offer],
+) -> Housing {
+  proved require is_impasse_of(rankings, impasse)
+    and are_parties_of(parties, impasse.circles, impasse.fallback)
+  proved require are_in_their_parties(volunteer_of, parties)
+    and every circle in impasse.circles { circle.has(single_in(circle, volunteer_of)) }
+  proved require are_vital_offers(rankings, parties, volunteer_of, offers)
+  claim is_housing_of(rankings, impasse, result)
+  claim every circle in impasse.circles {
+    leaves_only(circle, single_in(circle, volunteer_of), result.partners)
+  }
+
+  claim if take_offers(rankings, offers, parties, impasse.fallback) returns taken {
+    leaves_just_singles(parties, volunteer_of, taken, result.partners)
+  }
+
+  claim never panics
+
+  proof parties_are_circles(rankings, impasse, parties)
+  var partners = take_offers(rankings, offers, parties, impasse.fallback)
+
+  // Some offers may have been dropped, but never one whose members could both end up alone.
   prove leaves_no_offer(rankings, parties, volunteer_of, partners)
   spec taken = partners
   stepped_out = step_out_of_each(impasse.circles, volunteer_of, edit partners)
@@ -71,6 +120,7 @@ pub fn house(
 
   // The rules follow from what each stage leaves.
   proof housing_is_pairing(rankings, impasse, parties, taken, housing)
+  proof just_singles_are_alone(rankings, impasse, parties, volunteer_of, taken, housing)
   proof no_two_are_alone(rankings, impasse, parties, volunteer_of, taken, housing)
   prove every one in 0..rankings.size {
     every other in 0..rankings.size {
@@ -133,47 +183,28 @@ fn first_volunteers(parties: [Int?], volunteers: [Int]) -> List<Int?> {
   volunteer_of
 }
 
-// Returns an offer's lot, from its members and their parties' first volunteers, or none if it
-// isn't to be considered. With neither side in need it spares nobody, so it only counts if it's
-// between those very volunteers: two who accept each other must never both be left alone.
-fn lot_of(one: Int, ones_volunteer: Int?, other: Int, others_volunteer: Int?) -> Lot? {
-  if ones_volunteer is none and others_volunteer is none { return :both_in_need }
-  if ones_volunteer is none or others_volunteer is none { return :one_in_need }
-  if ones_volunteer == one and others_volunteer == other { :both_would_be_alone } else { none }
-}
-
-// Lists the offers that are in a lot, in the order of their later members.
-fn offers_among(
-  rankings: [List<Int>],
-  choices: [List<Choice>],
-  parties: [Int?],
-  volunteer_of: [Int?],
-) -> List<Offer> {
+// Lists the offers in the order of their later members.
+fn offers_among(rankings: [List<Int>], choices: [List<Choice>], parties: [Int?]) -> List<Offer> {
   proved require is_index_of(choices, rankings) and parties.size == rankings.size
-  proved require are_in_range(parties) and volunteer_of.size == parties.size
-  claim are_offers(rankings, parties, volunteer_of, result, rankings.size)
+  claim are_offers(rankings, parties, result, rankings.size)
   claim never panics
 
   var offers = List<Offer>()
   for later, row in choices {
     own = parties[later] else continue
     for rank, choice in row {
-      invariant are_offers(rankings, parties, volunteer_of, offers, later)
+      invariant are_offers(rankings, parties, offers, later)
       invariant every earlier in rankings[later][..rank] {
-        if earlier < later and is_vital(rankings, parties, volunteer_of, earlier, later) {
+        if earlier < later and is_offer(rankings, parties, earlier, later) {
           has_offer(offers, earlier, later)
         }
       }
 
       if choice.member > later or choice.rank_back == unranked { continue }
       if parties[choice.member] is some(party) and party != own {
-        lot = lot_of(choice.member, volunteer_of[party], later, volunteer_of[own]) else continue
-
-        // Ranks count from 0, and places from 1. No cost reaches twice the group's size, so a
-        // whole lot has its turns before the next.
+        // Ranks count from 0, and places from 1.
         cost = (rank + 1) + (choice.rank_back + 1)
-        turn = Int(lot) * 2 * rankings.size + cost
-        offers.push(Offer { earlier: choice.member, later, turn })
+        offers.push(Offer { earlier: choice.member, later, cost })
       }
     }
   }
@@ -182,31 +213,78 @@ fn offers_among(
 }
 
 // These are radix sorts, so they take linear time. Each keeps ties in order, so offers with the
-// same turn end up sorted by their earlier members, and then by their later ones.
-fn in_turn(take offers: List<Offer>) -> List<Offer> {
+// same cost end up sorted by their earlier members, and then by their later ones.
+fn cheapest_first(take offers: List<Offer>) -> List<Offer> {
   claim is_permutation(result, offers)
   claim never panics
 
   offers.sort_by_int(offer => offer.earlier)
-  offers.sort_by_int(offer => offer.turn)
+  offers.sort_by_int(offer => offer.cost)
   offers
 }
 
-// Makes each offer a pair, unless one of its parties has already taken one.
-fn take_offers(rankings: [List<Int>], offers: [Offer], parties: [Int?], edit partners: [Int?]) {
-  proved require is_pairing(rankings, partners)
+// Orders the offers by need. Within a lot, they stay in the order given.
+fn in_lots(take offers: List<Offer>, parties: [Int?], volunteer_of: [Int?]) -> List<Offer> {
+  proved require are_in_range(parties) and volunteer_of.size == parties.size
+  proved require every offer in offers {
+    is_in_party(parties, offer.earlier) and is_in_party(parties, offer.later)
+  }
+
+  claim every offer in result { offers.has(offer) }
+  claim every offer in offers {
+    if may_be_single(parties, volunteer_of, offer.earlier)
+        and may_be_single(parties, volunteer_of, offer.later) {
+      result.has(offer)
+    }
+  }
+
+  claim never panics
+
+  offers.retain(offer => lot_of(offer, parties, volunteer_of) != :dropped)
+  offers.sort_by_int(offer => Int(lot_of(offer, parties, volunteer_of)))
+  offers
+}
+
+// With neither side in need an offer spares nobody, so it only counts if it's between its parties'
+// first volunteers: two who accept each other must never both be left alone.
+fn lot_of(offer: Offer, parties: [Int?], volunteer_of: [Int?]) -> Lot {
+  one = volunteer_of[parties[offer.earlier] else panic("an offer is between parties")]
+  other = volunteer_of[parties[offer.later] else panic("an offer is between parties")]
+  if one is none and other is none { return :both_in_need }
+  if one is none or other is none { return :one_in_need }
+  if one == offer.earlier and other == offer.later { :both_would_be_alone } else { :dropped }
+}
+
+// Keeps the fallback's pairs outside the parties, and makes each offer a pair too, unless one of
+// its parties has already taken one.
+fn take_offers(
+  rankings: [List<Int>],
+  offers: [Offer],
+  parties: [Int?],
+  fallback: [Int?],
+) -> Partners {
+  proved require is_pairing(rankings, fallback)
     and parties.size == rankings.size
     and are_in_range(parties)
   proved require every offer in offers { is_offer(rankings, parties, offer.earlier, offer.later) }
-  proved require every member, party in parties { party is none or partners[member] is none }
-  claim takes_one_each(rankings, parties, old partners, partners)
-  claim every offer in offers { is_settled(parties, partners, offer.earlier, offer.later) }
+  proved require every member, party in parties {
+    if party is none {
+      fallback[member] is some(partner) and parties[partner] is none
+    }
+  }
+
+  claim takes_one_each(rankings, parties, fallback, result)
+  claim every offer in offers { is_settled(parties, result, offer.earlier, offer.later) }
   claim never panics
+
+  var partners = List.filled_by(parties.size, member => {
+    if parties[member] is none { fallback[member] } else { none }
+  })
 
   var has_taken = List.filled(parties.size, false)
   for at, offer in offers {
     // No party has taken two offers, and `has_taken` says which have taken one.
-    invariant takes_one_each(rankings, parties, old partners, partners)
+    invariant takes_one_each(rankings, parties, fallback, partners)
     invariant has_taken.size == parties.size
       and every party, is_taken in has_taken { is_taken == is_served(parties, partners, party) }
 
@@ -223,6 +301,8 @@ fn take_offers(rankings: [List<Int>], offers: [Offer], parties: [Int?], edit par
     partners[offer.earlier] = offer.later
     partners[offer.later] = offer.earlier
   }
+
+  partners
 }
 
 // Returns who stepped out of each circle.

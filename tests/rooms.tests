@@ -94,7 +94,25 @@ fn single_of(circle: [Int], volunteers: [Int]) -> Int? {
   volunteers.filter(member => circle.has(member)).first() else circle.last()
 }
 
+// Lists those who are alone, though they didn't volunteer.
+fn unwilling(list: RoomList, volunteers: [Int]) -> List<Int> {
+  everyone = List.filled_by(list.partners.size, member => member)
+  everyone.filter(member => list.partners[member] is none and not volunteers.has(member))
+}
+
 fn plain_room_list(rankings: [List<Int>], volunteers: [Int]) -> RoomList {
+  first = plain_list(rankings, volunteers, :by_need)
+  second = plain_list(rankings, volunteers, :by_cost)
+  if unwilling(second, volunteers).size < unwilling(first, volunteers).size {
+    second
+  } else {
+    first
+  }
+}
+
+type Order = by_need | by_cost
+
+fn plain_list(rankings: [List<Int>], volunteers: [Int], order: Order) -> RoomList {
   (circles, fallback) = match roommates.pair_up(rankings) {
     :stable(partners) => (List<List<Int>>(), partners)
     :impossible(impasse) => (impasse.circles, impasse.fallback)
@@ -121,12 +139,12 @@ fn plain_room_list(rankings: [List<Int>], volunteers: [Int]) -> RoomList {
   in_need = everyone.filter(member => not sides[member].any(other => volunteers.has(other)))
   singles =
     everyone.filter(member => (single_of(circle_of[member], volunteers) else member) == member)
-  considered = offers.filter(((one, other)) => in_need.has(one) and in_need.has(other))
+  by_need = offers.filter(((one, other)) => in_need.has(one) and in_need.has(other))
     + offers.filter(((one, other)) => in_need.has(one) != in_need.has(other))
     + offers.filter(((one, other)) => singles.has(one) and singles.has(other))
 
   var takers = List<Int>()
-  for (one, other) in considered {
+  for (one, other) in if order == :by_need { by_need } else { offers } {
     if (sides[one] + sides[other]).any(member => takers.has(member)) { continue }
     takers.append([one, other])
     pairs.push((one, other))
@@ -145,12 +163,6 @@ fn plain_room_list(rankings: [List<Int>], volunteers: [Int]) -> RoomList {
 
   partners = partners_in(rankings.size, pairs)
   RoomList { partners, circles, stepped_out, switches: plain_switches(rankings, partners) }
-}
-
-// Lists those who are alone, though they didn't volunteer.
-fn unwilling(list: RoomList, volunteers: [Int]) -> List<Int> {
-  everyone = List.filled_by(list.partners.size, member => member)
-  everyone.filter(member => list.partners[member] is none and not volunteers.has(member))
 }
 
 // Returns the room list, once it has matched the plain one and kept the rules that must hold.

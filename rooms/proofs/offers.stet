@@ -32,6 +32,10 @@ spec fn are_in_range(parties: [Int?]) -> Bool {
   }
 }
 
+spec fn is_in_party(parties: [Int?], member: Int) -> Bool {
+  0 <= member < parties.size and parties[member] is not none
+}
+
 spec fn is_offer(rankings: [List<Int>], parties: [Int?], one: Int, other: Int) -> Bool {
   parties.size == rankings.size
     and accept_each_other(rankings, one, other)
@@ -81,16 +85,25 @@ spec fn is_vital(
     and may_be_single(parties, volunteer_of, other)
 }
 
-// These are all real, and have every vital offer whose later member is below `done`.
-spec fn are_offers(
+// These are all real, and have every offer whose later member is below `done`.
+spec fn are_offers(rankings: [List<Int>], parties: [Int?], offers: [Offer], done: Int) -> Bool {
+  (every offer in offers { is_offer(rankings, parties, offer.earlier, offer.later) })
+    and every later in 0..done {
+      every earlier in 0..later {
+        if is_offer(rankings, parties, earlier, later) { has_offer(offers, earlier, later) }
+      }
+    }
+}
+
+// These are all real, and have every vital offer.
+spec fn are_vital_offers(
   rankings: [List<Int>],
   parties: [Int?],
   volunteer_of: [Int?],
   offers: [Offer],
-  done: Int,
 ) -> Bool {
   (every offer in offers { is_offer(rankings, parties, offer.earlier, offer.later) })
-    and every later in 0..done {
+    and every later in 0..rankings.size {
       every earlier in 0..later {
         if is_vital(rankings, parties, volunteer_of, earlier, later) {
           has_offer(offers, earlier, later)
@@ -369,4 +382,94 @@ proof fn switches_have_one_who_stepped_out(
     stayers_lose_nothing(rankings, impasse, parties, taken, housing, other, one)
     sure_partners_hold(rankings, impasse, one, other)
   }
+}
+
+// Those who are alone are one from each party that took no offer: its first volunteer, if it has
+// one, and otherwise the member whose number it goes by.
+spec fn leaves_just_singles(
+  parties: [Int?],
+  volunteer_of: [Int?],
+  taken: [Int?],
+  partners: [Int?],
+) -> Bool {
+  partners.size == parties.size and every member, entry in partners {
+    (entry is none)
+      == (parties[member] is some(party)
+        and 0 <= party < volunteer_of.size
+        and member == (volunteer_of[party] else party)
+        and not is_served(parties, taken, party))
+  }
+}
+
+proof fn just_singles_are_alone(
+  rankings: [List<Int>],
+  impasse: Impasse,
+  parties: [Int?],
+  volunteer_of: [Int?],
+  taken: [Int?],
+  housing: Housing,
+) {
+  require is_housed(rankings, impasse, parties, taken, housing)
+  require are_in_their_parties(volunteer_of, parties)
+    and are_takers_or_singles(impasse.circles, volunteer_of, housing.stepped_out, taken)
+  claim leaves_just_singles(parties, volunteer_of, taken, housing.partners)
+
+  parties_are_circles(rankings, impasse, parties)
+  prove every member, entry in housing.partners {
+    if entry is none {
+      parties[member] is not none and not is_served(parties, taken, parties[member])
+    }
+  }
+
+  prove every member, entry in housing.partners {
+    if entry is none {
+      parties[member] is some(party) and member == (volunteer_of[party] else party)
+    }
+  }
+}
+
+// A lemma's lists and numbers have no limits, so an importer can only prove one that passes them to
+// code if it requires this.
+pub spec fn can_be_passed(rankings: [List<Int>], volunteers: [Int]) -> Bool {
+  is_well_formed(rankings)
+    and are_in_group(rankings, volunteers)
+    and rankings.size <= Size.max_items()
+    and volunteers.size <= Size.max_items()
+    and every ranking in rankings { ranking.size <= Size.max_items() }
+}
+
+// By cost alone, the same offers are taken whoever volunteers. So anyone who's then alone, and
+// didn't volunteer, would be alone with no volunteers too. `house` never does worse than that.
+pub proof fn volunteers_leave_no_more_alone(
+  rankings: [List<Int>],
+  choices: [List<Choice>],
+  impasse: Impasse,
+  volunteers: [Int],
+) {
+  require is_impasse_of(rankings, impasse) and is_index_of(choices, rankings)
+  require can_be_passed(rankings, volunteers)
+  claim count_unwilling(house(rankings, choices, impasse, volunteers).partners, volunteers)
+    <= count_unwilling(house(rankings, choices, impasse, []).partners, volunteers)
+
+  unfold house
+  parties = parties_of(impasse.circles, impasse.fallback)
+  parties_are_circles(rankings, impasse, parties)
+  volunteer_of = first_volunteers(parties, volunteers)
+  nobody = first_volunteers(parties, [])
+  singles_are_found(rankings, impasse, parties, volunteers, volunteer_of)
+  singles_are_found(rankings, impasse, parties, [], nobody)
+  offers = cheapest_first(offers_among(rankings, choices, parties))
+  taken = take_offers(rankings, offers, parties, impasse.fallback)
+  by_cost = house_in_turn(rankings, impasse, parties, volunteer_of, offers).partners
+  usual = house_in_turn(rankings, impasse, parties, nobody, offers).partners
+  prove house(rankings, choices, impasse, []).partners == usual
+  prove count_unwilling(house(rankings, choices, impasse, volunteers).partners, volunteers)
+    <= count_unwilling(by_cost, volunteers)
+  prove leaves_just_singles(parties, volunteer_of, taken, by_cost)
+  prove leaves_just_singles(parties, nobody, taken, usual)
+  prove every member, entry in by_cost {
+    if entry is none and not volunteers.has(member) { usual[member] is none }
+  }
+
+  prove count_unwilling(by_cost, volunteers) <= count_unwilling(usual, volunteers)
 }

@@ -1,0 +1,36 @@
+// Why a rule holds between two calls.
+
+part of roommates
+
+// Volunteers only matter in an impasse, which is the same whoever they are.
+proof fn volunteers_leave_no_more_alone(rankings: [List<Int>]) {
+  require offers.can_be_passed(rankings, [])
+  claim every volunteers: List<Int> {
+    if room_list_with_volunteers(rankings, volunteers) returns list
+        and room_list_with_volunteers(rankings, []) returns usual {
+      count_unwilling(list.partners, volunteers) <= count_unwilling(usual.partners, volunteers)
+    }
+  } by {
+    if pair_up(rankings) returns outcome and outcome is :impossible(impasse) {
+      is_housed_by_offers(rankings, impasse, volunteers)
+      is_housed_by_offers(rankings, impasse, [])
+      offers.volunteers_leave_no_more_alone(
+        rankings,
+        group.choices_of(rankings),
+        impasse,
+        volunteers,
+      )
+    }
+  }
+}
+
+proof fn is_housed_by_offers(rankings: [List<Int>], impasse: Impasse, volunteers: [Int]) {
+  require offers.can_be_passed(rankings, volunteers)
+  require pair_up(rankings) returns outcome and outcome == :impossible(impasse)
+  claim if room_list_with_volunteers(rankings, volunteers) returns list {
+    list.partners
+      == offers.house(rankings, group.choices_of(rankings), impasse, volunteers).partners
+  }
+
+  unfold room_list_with_volunteers
+}
