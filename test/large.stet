@@ -13,7 +13,9 @@ const usual_yardstick = 200ms
 
 fn main() {
   _ = solved("3,000 members who rank everyone", complete(3_000))
-  _ = solved("500,000 members who rank about 8", sparse(500_000, 2_000_000))
+  at_random = sparse(500_000, 2_000_000)
+  _ = solved("500,000 members who rank about 8", at_random)
+  run_neighbors(at_random)
   _ = solved("2,000 members who all agree", unanimous(2_000))
   _ = solved("a long path that leads to many rotations", long_path(200_000))
 
@@ -34,12 +36,62 @@ fn main() {
     "3,000 members in circles, with 4.5 million offers",
     after_circles(complete(3_000)),
   )
-  run_office_calls(
-    "500,000 members who rank about 8, and a circle",
-    beside_a_circle(sparse(500_000, 2_000_000)),
-  )
+  run_office_calls("500,000 members who rank about 8, and a circle", beside_a_circle(at_random))
   run_office_calls("300,000 circles of 3", circles(300_000, 3))
   run_office_calls("one member who ranks 500,000", star(500_000))
+}
+
+// Students choose their eight neighbors, but are numbered in some unrelated order.
+fn run_neighbors(at_random: [List<Int>]) {
+  rankings = renumbered(neighbors(500_000, [1, 2, 3, 4]))
+  :stable(partners) = solved("500,000 neighbors, numbered at random", rankings)
+    else panic("the stable pairing wasn't found")
+  check_pace("  beside a random group", rankings, at_random)
+
+  // Several pairings are stable. This says which, so that tuning can't change it unnoticed.
+  var fingerprint = 0
+  for member, partner in partners {
+    fingerprint += member * (partner else panic("nobody is alone"))
+  }
+
+  if fingerprint != 31_231_996_887_858_802 { panic("it's a different pairing") }
+
+  list = timed("  room list", 2 * limit_by_number, () => {
+    roommates.room_list(rankings) catch invalid { panic("{invalid}") }
+  })
+
+  by_name = with_names(rankings)
+  named_list = timed("    by name", 2 * limit_by_name, () => {
+    named.room_list(by_name) catch invalid { panic("{invalid}") }
+  })
+
+  if list.partners != partners or named_list.pairs != pairing_by_name(partners, Set()).pairs {
+    panic("the room list isn't the stable pairing")
+  }
+}
+
+// The yardstick varies enough to let through a call that takes twice too long. So a group that's
+// over the plain limit may only take half as long again as a random one of its size, timed with it.
+fn check_pace(title: Str, rankings: [List<Int>], at_random: [List<Int>]) {
+  for _ in 0..5 {
+    elapsed = time_to_pair(rankings)
+    allowed = if elapsed < limit_by_number {
+      limit_by_number
+    } else {
+      time_to_pair(at_random) * 3 / 2
+    }
+
+    Console.print("{title}: {elapsed.ms()} ms, out of {allowed.ms()}")
+    if elapsed < allowed { return }
+  }
+
+  panic("that took too long")
+}
+
+fn time_to_pair(rankings: [List<Int>]) -> Duration {
+  started = Clock.monotonic()
+  _ = roommates.pair_up(rankings) catch invalid { panic("{invalid}") }
+  Clock.monotonic() - started
 }
 
 // Times a fixed job that shares no code with the package, but jumps around in memory as it does.
@@ -293,6 +345,25 @@ fn shuffled(take rankings: List<List<Int>>) -> List<List<Int>> {
   var rng = random.new(2)
   for edit ranking in rankings { rng.shuffle(edit ranking) }
   rankings
+}
+
+// Around a ring, each member ranks those who are these distances ahead, and then those as far
+// behind, in the opposite order. So the rotations take everyone halfway down their ranking.
+pub fn neighbors(size: Int, distances: [Int]) -> List<List<Int>> {
+  steps = distances + distances.reversed().map(distance => -distance)
+  List.filled_by(size, member => steps.map(step => (member + step).floor_mod(size)))
+}
+
+// It's the same group, but members who rank each other are no longer close together in memory.
+pub fn renumbered(rankings: [List<Int>]) -> List<List<Int>> {
+  var rng = random.new(6), numbers = List.filled_by(rankings.size, member => member)
+  rng.shuffle(edit numbers)
+  var result = List.filled(rankings.size, List<Int>())
+  for member, ranking in rankings {
+    result[numbers[member]] = ranking.map(other => numbers[other])
+  }
+
+  result
 }
 
 // The hub ranks the others in the opposite order to their proposals, so each displaces the last.
