@@ -2,8 +2,8 @@
 // it with `stet build slow/office.stet -o tmp/office`, since `stet run` doesn't optimize.
 
 import ../test/large {
-  after_circles, circles, complete, long_path, run_office_calls, run_with_volunteers, sparse,
-  unanimous, with_names,
+  after_circles, circles, complete, long_path, neighbors, renumbered, run_office_calls,
+  run_with_volunteers, sparse, unanimous, with_names,
 }
 
 fn main() {
@@ -12,6 +12,10 @@ fn main() {
   run_office_calls(
     "500,001 members in circles, who rank about 8",
     after_circles(sparse(500_001, 1_500_000)),
+  )
+  run_office_calls(
+    "500,001 neighbors in one circle, numbered at random",
+    renumbered(neighbors(500_001, [1, 2, 3, 4])),
   )
   run_office_calls("2,000 members who all agree", unanimous(2_000))
   run_office_calls("a long path that leads to many rotations", long_path(200_000))

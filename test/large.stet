@@ -16,6 +16,7 @@ fn main() {
   at_random = sparse(500_000, 2_000_000)
   _ = solved("500,000 members who rank about 8", at_random)
   run_neighbors(at_random)
+  run_drawn_neighbors(at_random)
   _ = solved("2,000 members who all agree", unanimous(2_000))
   _ = solved("a long path that leads to many rotations", long_path(200_000))
 
@@ -67,6 +68,17 @@ fn run_neighbors(at_random: [List<Int>]) {
 
   if list.partners != partners or named_list.pairs != pairing_by_name(partners, Set()).pairs {
     panic("the room list isn't the stable pairing")
+  }
+}
+
+// Those who are ranked may be near or far, so that some groups have no numbering that would keep
+// them together. Their sizes vary, and with them the number and length of their circles.
+fn run_drawn_neighbors(at_random: [List<Int>]) {
+  var rng = random.new(7)
+  for reach in [10, 1_000, 200_000] {
+    distances = rng.sample(List.filled_by(reach, at => at + 1), 4)
+    rankings = renumbered(neighbors(500_000 - rng.below(100), distances))
+    check_pace("{rankings.size} neighbors at {distances}", rankings, at_random)
   }
 }
 
