@@ -9,6 +9,9 @@ pub const unranked: Size = 1 << 56
 // An entry in someone's ranking. `rank_back` is the rank that `member` gives them in return.
 pub data Choice { member: Size, rank_back: Size }
 
+// A ranking of up to this many choices is quicker to search than to list the mentions of.
+const short_size = 16
+
 // Says that `member` has put someone at `rank`.
 data Mention { member: Size, rank: Size }
 
@@ -47,8 +50,8 @@ pub fn choices_of(rankings: [List<Int>]) -> List<List<Choice>> {
 
   mentions = mentions_of(rankings)
 
-  // This holds the rank that each member gives to the one whose turn it is. It's cleared by
-  // mention and not as a whole, so that a large group with short rankings takes linear time.
+  // This holds the rank that each long ranking gives to the member whose turn it is. It's cleared
+  // by mention and not as a whole, so that a large group takes linear time.
   var rank_from = List.filled(rankings.size, unranked)
   var choices = List<List<Choice>>()
   for member, ranking in rankings {
@@ -62,7 +65,16 @@ pub fn choices_of(rankings: [List<Int>]) -> List<List<Choice>> {
       rank_from[mention.member] = mention.rank
     }
 
-    choices.push(ranking.map(other => Choice { member: other, rank_back: rank_from[other] }))
+    prefetch_ahead(rankings, member)
+    choices.push(ranking.map(other => {
+      var rank_back = rank_from[other]
+      if rank_back == unranked and rankings[other].size <= short_size {
+        rank_back = rankings[other].find(member) else unranked
+      }
+
+      Choice { member: other, rank_back }
+    }))
+
     for at, mention in mentions[member] {
       invariant every other, rank in rank_from {
         rank == unranked
@@ -76,18 +88,34 @@ pub fn choices_of(rankings: [List<Int>]) -> List<List<Choice>> {
   choices
 }
 
-// Lists, for each member, the places where others have ranked them.
+// Fetches the rankings that are about to be searched: first where they are, and then what they
+// hold.
+fn prefetch_ahead(rankings: [List<Int>], member: Int) {
+  proved require is_well_formed(rankings) and 0 <= member < rankings.size
+  claim never panics
+
+  if member + 4 >= rankings.size { return }
+  for other in rankings[member + 4].first_items(short_size) { rankings.prefetch(other) }
+  for other in rankings[member + 2].first_items(short_size) {
+    rankings[other].prefetch(0)
+    rankings[other].prefetch(rankings[other].size - 1)
+  }
+}
+
+// Lists, for each member, the places where they are in long rankings.
 fn mentions_of(rankings: [List<Int>]) -> List<List<Mention>> {
   proved require is_well_formed(rankings)
   claim result.size == rankings.size and are_real(result, rankings)
   claim every member, ranking in rankings {
-    every rank, other in ranking { result[other].has(Mention { member, rank }) }
+    ranking.size <= short_size
+      or every rank, other in ranking { result[other].has(Mention { member, rank }) }
   }
 
   claim never panics
 
   var mentions = List.filled(rankings.size, List<Mention>())
   for member, ranking in rankings {
+    if ranking.size <= short_size { continue }
     for rank, other in ranking {
       invariant every at in 0..rank { mentions[ranking[at]].has(Mention { member, rank: at }) }
 

@@ -1,3 +1,5 @@
+import random
+
 test "rankings may be empty, short or one-sided" {
   check([])
   check([[]])
@@ -26,4 +28,19 @@ test "each choice knows the rank that it gives in return" {
   choices = choices_of([[1, 2], [2, 0], [1]])
   expect choices.map(row => row.map(choice => Int(choice.member))) == [[1, 2], [2, 0], [1]]
   expect choices.map(row => row.map(choice => choice.rank_back)) == [[1, unranked], [0, 0], [0]]
+}
+
+test "and so it does whether the rankings are short, long or some of each" (seed: Int) {
+  var rng = random.new(seed)
+  everyone = List.filled_by(2 * short_size, member => member)
+  rankings = everyone.map(member => {
+    rng.sample(everyone.filter(other => other != member), rng.below(everyone.size))
+  })
+
+  for member, row in choices_of(rankings) {
+    expect row == rankings[member].map(other => Choice {
+      member: other,
+      rank_back: rankings[other].find(member) else unranked,
+    })
+  }
 }

@@ -21,6 +21,7 @@ fn Table.eliminate_rotations(edit self) {
   claim never panics
   claim terminates
 
+  @begin_searches(List.filled_by(@choices.size, member => Size(member)))
   var walk = Walk { path: [], marks: List.filled(@choices.size, Mark.unvisited) }
   for start in 0..@choices.size {
     while not walk.path.is_empty() or @is_undecided(walk, start) {
@@ -56,6 +57,7 @@ fn Table.resolve_next_rotation(edit self, edit walk: Walk) {
     spec was = self
     @eliminate(rotation)
     proof chain_survives(was, self, rotation, walk.path)
+    @begin_searches(rotation)
   }
 
   // If the end of the path has no second choice left, then nor has anyone before it.
@@ -94,7 +96,9 @@ fn Table.find_rotation(edit self, edit walk: Walk) -> List<Size> {
 
     member = walk.path[walk.path.size - 1]
     @find_second(member)
-    displaced = @last_choice(@second_choice(member))
+    holder = @at_second[member].member
+    @prefetch_holder(@leads_to[holder])
+    displaced = @at_last[holder]
     prove @displaces(member, displaced)
     proof displaced_has_second(self, member, displaced)
     prove walk.marks[displaced] != :in_circle
@@ -110,6 +114,12 @@ fn Table.find_rotation(edit self, edit walk: Walk) -> List<Size> {
   }
 }
 
+fn Table.prefetch_holder(self, holder: Size) {
+  @last.prefetch(holder)
+  @at_last.prefetch(holder)
+  @leads_to.prefetch(holder)
+}
+
 // The search needs no limit, since the member whose proposal is held never refuses.
 fn Table.find_second(edit self, member: Size) {
   proved require @is_settled() and @has_member(member) and @has_second(member)
@@ -123,13 +133,44 @@ fn Table.find_second(edit self, member: Size) {
   claim never panics
   claim terminates
 
-  @second[member] = max(@second[member], @first[member] + 1)
-  while @is_refused(member, @second[member]) {
+  @begin_search(member)
+  while @refuses(@at_second[member]) {
     invariant @is_settled() and @first[member] < @second[member] <= @last[member]
     decreases @last[member] - @second[member]
 
-    @second[member] += 1
+    @move_second(member, @second[member] + 1)
   }
+}
+
+// The walk would begin each search as it got there, but it can only wait for one ranking at a time.
+// Here the processor fetches many at once.
+fn Table.begin_searches(edit self, members: [Size]) {
+  proved require @is_settled() and every member in members { @has_member(member) }
+  claim @has_only_searched(old self)
+  claim never panics
+
+  for member in members {
+    invariant @has_only_searched(old self)
+
+    @begin_search(member)
+  }
+}
+
+// Moves the search for a second choice past the first, unless it's there already or can't be.
+fn Table.begin_search(edit self, member: Size) {
+  proved require @is_settled() and @has_member(member)
+
+  if @second[member] <= @first[member] and @has_second(member) {
+    @move_second(member, @first[member] + 1)
+  }
+}
+
+fn Table.move_second(edit self, member: Size, rank: Size) {
+  proved require @has_member(member) and @first[member] < rank < @choices[member].size
+
+  @second[member] = rank
+  @at_second[member] = @choices[member][rank]
+  @leads_to[@first_choice(member)] = @at_second[member].member
 }
 
 // In an odd circle, a member's first choice is in the rotation too, and has that member as their
@@ -163,9 +204,10 @@ fn Table.eliminate(edit self, rotation: [Size]) {
       second_choices_differ(old self, rotation, earlier, at)
     }
 
-    choice = @choices[member][@second[member]]
+    choice = @at_second[member]
     @first[member] = @second[member]
     @last[choice.member] = choice.rank_back
+    @at_last[choice.member] = member
   }
 
   proof elimination_settles(old self, self, rotation)

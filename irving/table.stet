@@ -20,11 +20,20 @@ type Table {
   second: List<Size>,
   // Whose proposal the member holds. It's past the end if they hold none.
   last: List<Size>,
+  // These copy the choice at `second` and the member at `last`. Each step of the walk needs both,
+  // and in a large group, reading them from the rankings would double its waits for memory.
+  at_second: List<Choice>,
+  at_last: List<Size>,
+  // The likely second choice of whomever the member holds, which is where the walk goes from them.
+  // It's only used to prefetch, so a stale one can't change an answer.
+  leads_to: List<Size>,
 }
   claim @first.size == @choices.size
     and @second.size == @choices.size
     and @last.size == @choices.size
+    and @leads_to.size == @choices.size
   claim is_mirrored(@choices)
+  claim copies_seconds(@at_second, @choices, @second) and copies_lasts(@at_last, @choices, @last)
 
 // Runs both phases, and returns whom each member ends up chasing: their first choice that's left,
 // or themself if everyone has refused them.
@@ -57,7 +66,17 @@ fn after_proposals(take choices: List<List<Choice>>) -> Table {
   size = choices.size
   top = List.filled(size, Size(0))
   last: List<Size> = choices.map(ranking => ranking.size)
-  var table = Table { choices, first: top, second: top, last }
+  at_second = List.filled(size, Choice { member: 0, rank_back: unranked })
+  var table = Table {
+    choices,
+    first: top,
+    second: top,
+    last,
+    at_second,
+    at_last: top,
+    leads_to: top,
+  }
+
   for newcomer in 0..size {
     var proposer: Size? = newcomer
     while proposer is some(member) {
@@ -112,16 +131,16 @@ fn Table.propose(edit self, member: Size) -> Size? {
   if not @has_first(member) { return none }
 
   choice = @choices[member][@first[member]]
-  displaced = if @holds_proposal(choice.member) { some(@last_choice(choice.member)) } else { none }
+  displaced = if @holds_proposal(choice.member) { some(@at_last[choice.member]) } else { none }
   @last[choice.member] = choice.rank_back
+  @at_last[choice.member] = member
   displaced
 }
 
-// Whether a member's choice at this rank holds someone better, or never ranked them.
-fn Table.is_refused(self, member: Size, rank: Size) -> Bool {
-  choice = @choices[member][rank]
-  choice.rank_back > @last[choice.member]
-}
+fn Table.is_refused(self, member: Size, rank: Size) -> Bool { @refuses(@choices[member][rank]) }
+
+// Whether this choice holds someone better than whoever chose them, or never ranked that member.
+fn Table.refuses(self, choice: Choice) -> Bool { choice.rank_back > @last[choice.member] }
 
 fn Table.has_first(self, member: Size) -> Bool { @first[member] < @choices[member].size }
 
@@ -132,5 +151,3 @@ fn Table.has_second(self, member: Size) -> Bool { @first[member] < @last[member]
 fn Table.first_choice(self, member: Size) -> Size { @choices[member][@first[member]].member }
 
 fn Table.second_choice(self, member: Size) -> Size { @choices[member][@second[member]].member }
-
-fn Table.last_choice(self, member: Size) -> Size { @choices[member][@last[member]].member }

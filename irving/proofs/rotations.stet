@@ -85,6 +85,17 @@ spec fn Table.is_pruned_from(self, was: Table) -> Bool {
   }
 }
 
+// Since `was`, some searches for a second choice have begun, and nothing else has changed.
+spec fn Table.has_only_searched(self, was: Table) -> Bool {
+  @is_settled()
+    and @choices == was.choices
+    and @first == was.first
+    and @last == was.last
+    and every member in 0..@choices.size {
+      was.second[member] <= was.first[member] or @second[member] == was.second[member]
+    }
+}
+
 // Each rotation either prunes a shortlist or marks a circle, so this always goes down.
 spec fn Table.work_left(self, walk: Walk) -> Int { @last.sum() + outside_circles(walk.marks) }
 

@@ -19,6 +19,25 @@ spec fn is_mirrored(choices: [List<Choice>]) -> Bool {
   }
 }
 
+// A search for a second choice that's still at 0 hasn't begun, and has nothing to copy.
+spec fn copies_seconds(copies: [Choice], choices: [List<Choice>], second: [Size]) -> Bool {
+  copies.size == choices.size and second.size == choices.size and every member, rank in second {
+    if 0 < rank < choices[member].size { copies[member] == choices[member][rank] }
+  }
+}
+
+spec fn copies_lasts(copies: [Size], choices: [List<Choice>], last: [Size]) -> Bool {
+  copies.size == choices.size and last.size == choices.size and every member, rank in last {
+    if rank < choices[member].size { copies[member] == choices[member][rank].member }
+  }
+}
+
+spec fn Table.last_choice(self, member: Int) -> Size {
+  require @has_member(member) and @holds_proposal(member)
+
+  @choices[member][@last[member]].member
+}
+
 spec fn Table.has_member(self, member: Int) -> Bool { 0 <= member < @choices.size }
 
 // A member has only passed over choices who refuse them, and any proposal that they hold is from
