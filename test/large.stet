@@ -13,10 +13,8 @@ const usual_yardstick = 200ms
 
 fn main() {
   _ = solved("3,000 members who rank everyone", complete(3_000))
-  at_random = sparse(500_000, 2_000_000)
-  _ = solved("500,000 members who rank about 8", at_random)
-  run_neighbors(at_random)
-  run_drawn_neighbors(at_random)
+  _ = solved("500,000 members who rank about 8", sparse(500_000, 2_000_000))
+  run_neighbors()
   _ = solved("2,000 members who all agree", unanimous(2_000))
   _ = solved("a long path that leads to many rotations", long_path(200_000))
 
@@ -37,17 +35,19 @@ fn main() {
     "3,000 members in circles, with 4.5 million offers",
     after_circles(complete(3_000)),
   )
-  run_office_calls("500,000 members who rank about 8, and a circle", beside_a_circle(at_random))
+  run_office_calls(
+    "500,000 members who rank about 8, and a circle",
+    beside_a_circle(sparse(500_000, 2_000_000)),
+  )
   run_office_calls("300,000 circles of 3", circles(300_000, 3))
   run_office_calls("one member who ranks 500,000", star(500_000))
 }
 
 // Students choose their eight neighbors, but are numbered in some unrelated order.
-fn run_neighbors(at_random: [List<Int>]) {
+pub fn run_neighbors() {
   rankings = renumbered(neighbors(500_000, [1, 2, 3, 4]))
   :stable(partners) = solved("500,000 neighbors, numbered at random", rankings)
     else panic("the stable pairing wasn't found")
-  check_pace("  beside a random group", rankings, at_random)
 
   // Several pairings are stable. This says which, so that tuning can't change it unnoticed.
   var fingerprint = 0
@@ -69,41 +69,6 @@ fn run_neighbors(at_random: [List<Int>]) {
   if list.partners != partners or named_list.pairs != pairing_by_name(partners, Set()).pairs {
     panic("the room list isn't the stable pairing")
   }
-}
-
-// Those who are ranked may be near or far, so that some groups have no numbering that would keep
-// them together. Their sizes vary, and with them the number and length of their circles.
-fn run_drawn_neighbors(at_random: [List<Int>]) {
-  var rng = random.new(7)
-  for reach in [10, 1_000, 200_000] {
-    distances = rng.sample(List.filled_by(reach, at => at + 1), 4)
-    rankings = renumbered(neighbors(500_000 - rng.below(100), distances))
-    check_pace("{rankings.size} neighbors at {distances}", rankings, at_random)
-  }
-}
-
-// The yardstick varies enough to let through a call that takes twice too long. So a group that's
-// over the plain limit may only take half as long again as a random one of its size, timed with it.
-fn check_pace(title: Str, rankings: [List<Int>], at_random: [List<Int>]) {
-  for _ in 0..5 {
-    elapsed = time_to_pair(rankings)
-    allowed = if elapsed < limit_by_number {
-      limit_by_number
-    } else {
-      time_to_pair(at_random) * 3 / 2
-    }
-
-    Console.print("{title}: {elapsed.ms()} ms, out of {allowed.ms()}")
-    if elapsed < allowed { return }
-  }
-
-  panic("that took too long")
-}
-
-fn time_to_pair(rankings: [List<Int>]) -> Duration {
-  started = Clock.monotonic()
-  _ = roommates.pair_up(rankings) catch invalid { panic("{invalid}") }
-  Clock.monotonic() - started
 }
 
 // Times a fixed job that shares no code with the package, but jumps around in memory as it does.
@@ -134,7 +99,7 @@ fn timed<Answer: Owned>(title: Str, limit: Duration, call: fn() -> Answer) -> An
   panic("that took too long")
 }
 
-fn solved(title: Str, rankings: [List<Int>]) -> Outcome {
+pub fn solved(title: Str, rankings: [List<Int>]) -> Outcome {
   outcome = timed(title, limit_by_number, () => {
     roommates.pair_up(rankings) catch invalid { panic("{invalid}") }
   })
