@@ -128,7 +128,7 @@ A volunteer may still get a roommate. A mistake in the rankings is refused first
 - A circle starts with whichever of its members comes first in the rankings. Each member prefers the next to the one before, and the last is the one whom `pair_up` leaves out.
 - Someone whom `pair_up` leaves out gets no partner, even if they and another member who has none would accept each other.
 - The same rankings, in the same order, always get the same answer. If several pairings are stable, it's one of them, and not necessarily the fairest.
-- Time and memory grow in proportion to the number of members, choices, pairs and volunteers given. In `pair_up`, 3,000 numbered members who all rank one another take under a second, as do 500,000 who rank about eight each. With short Text names, each takes under two. A room list, with or without volunteers, or a check may take twice those limits.
+- Time and memory grow in proportion to the number of members, choices, pairs and volunteers given. In `pair_up`, 3,000 numbered members who all rank one another take under a second, as do 500,000 who rank about eight each. With short Text names, each takes under two. A room list, with or without volunteers, or a check may take twice those limits. That covers groups who choose at random and groups who choose their neighbors, however they're numbered: 500,000 neighbors who are numbered at random take about half a second. The figures are for an optimized build, and were measured on the groups that are listed under "What's only tested".
 
 ## What's proved
 These hold for every call, by number and by name, apart from the gaps listed below. They're proved of the algorithm itself, with no check of its answer at run time. The claims are at the top of each function, and their terms are in rules.stet and named_rules.stet. *The group's order* is that of the members' numbers, or of the map's keys.
@@ -169,7 +169,7 @@ Of `room_list`, `room_list_with_volunteers` and `check_pairs`:
 - They don't say which of several stable pairings is returned, or which of several mistakes is reported.
 
 ## What's only tested
-- The running time, by number and by name. test/large.stet runs seven groups of up to 1.2 million members, including both of the sizes above and some that are built to be slow. It fails if a call's best of five tries takes a second by number, or two by name. It holds the room list and the check to twice that on four groups, and slow/office.stet does on six more, each also with a quarter of its members as volunteers. slow/office.stet has three where everyone volunteers, too. A machine that's slower at a fixed job gets longer in proportion. Time that grew with the square of a group's size, or of a ranking's length, would be far over those limits.
+- The running time, by number and by name. test/large.stet runs eight groups of up to 1.2 million members, including both of the sizes above, those 500,000 neighbors and some that are built to be slow. It fails if a call's best of five tries takes a second by number, or two by name. slow/neighbors.stet holds nine more to those limits, in which each move forces another and the members are numbered at random. test/large.stet holds the neighbors' room list to twice the limits. It does so for the room list and the check on four other groups, and slow/office.stet does on seven more, each also with a quarter of its members as volunteers. slow/office.stet has three where everyone volunteers, too. A machine that's slower at a fixed job gets longer in proportion. Time that grew with the square of a group's size, or of a ranking's length, would be far over those limits.
 - Memory use. tests/memory.tests counts the bytes that a call asks for, in six shapes of group with up to 735 members. It allows 200 for each member and 50 for each choice, or 450 and 60 with short Text names. A room list or a check is allowed 400 and 150, or 900 and 160, and that's so even if everyone volunteers, once each.
 - Which offers a room list takes, and so who steps out: their lots, their costs, the ties, and the choice between the two lists. tests/rooms.tests compares it with a slow, plain version of the rules above, for all groups of four and random groups of up to 65. It tries random volunteers too, each member in turn as the only one, and every order of volunteers in the groups of four that have a circle.
 - That members with names get the same pairing, room list and check as they would with numbers.

@@ -149,9 +149,10 @@ fn Table.begin_searches(edit self, members: [Size]) {
   claim @has_only_searched(old self)
   claim never panics
 
-  for member in members {
+  for at, member in members {
     invariant @has_only_searched(old self)
 
+    @prefetch_rankings(members.get(at + 16), members.get(at + 8))
     @begin_search(member)
   }
 }

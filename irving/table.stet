@@ -77,26 +77,31 @@ fn after_proposals(take choices: List<List<Choice>>) -> Table {
     leads_to: top,
   }
 
-  for newcomer in 0..size {
-    var proposer: Size? = newcomer
-    while proposer is some(member) {
-      invariant if proposer is some(free) { free <= newcomer }
-      invariant every other in 0..size {
-        if other <= newcomer and proposer != other {
-          table.is_held(other) or not table.has_first(other)
-        } else {
-          not table.is_held(other)
-        }
-      }
+  // The order of the proposals doesn't change the result. Someone who's displaced goes to the back,
+  // so that their ranking can be fetched while others propose.
+  var waiting = Deque.of(List.filled_by(size, member => Size(member)))
+  while not waiting.is_empty() {
+    invariant table.choices == old choices and table.is_valid() and table.awaits(waiting.items())
+    decreases table.last.sum() + waiting.size
 
-      decreases table.last.sum() + if proposer is none { 0 } else { 1 }
-
-      proposer = table.propose(member)
-    }
+    table.prefetch_rankings(waiting.get(16), waiting.get(8))
+    member = waiting.pop_front() else panic("someone is waiting")
+    if table.propose(member) is some(displaced) { waiting.push_back(displaced) }
   }
 
   proof proposers_hold_proposals(table)
   table
+}
+
+// Fetches where the ranking is of a member who'll be needed later, and the first choice of one
+// who'll be needed sooner.
+fn Table.prefetch_rankings(self, later: Size?, sooner: Size?) {
+  if later is some(member) {
+    @choices.prefetch(member)
+    @first.prefetch(member)
+  }
+
+  if sooner is some(member) { @choices[member].prefetch(@first[member]) }
 }
 
 // Has a member propose to their best choice who doesn't refuse. Returns whoever that displaces.

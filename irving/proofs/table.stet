@@ -63,6 +63,15 @@ spec fn Table.is_held(self, member: Int) -> Bool {
   @has_first(member) and @last[@first_choice(member)] == @choices[member][@first[member]].rank_back
 }
 
+// These members have yet to propose, or to do so again. Anyone else is held, or has nobody to ask.
+spec fn Table.awaits(self, waiting: [Size]) -> Bool {
+  waiting.all_distinct(member => member)
+    and (every member in waiting { @has_member(member) and not @is_held(member) })
+    and every member in 0..@choices.size {
+      waiting.has(member) or @is_held(member) or not @has_first(member)
+    }
+}
+
 // Everyone either has a proposal held and holds one, or has been refused by all their choices.
 spec fn Table.is_settled(self) -> Bool {
   @is_valid() and every member in 0..@choices.size {
