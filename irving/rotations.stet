@@ -134,7 +134,7 @@ fn Table.find_second(edit self, member: Size) {
   claim terminates
 
   @begin_search(member)
-  while @refuses(@at_second[member]) {
+  while @is_second_refused(member) {
     invariant @is_settled() and @first[member] < @second[member] <= @last[member]
     decreases @last[member] - @second[member]
 

@@ -142,10 +142,18 @@ fn Table.propose(edit self, member: Size) -> Size? {
   displaced
 }
 
-fn Table.is_refused(self, member: Size, rank: Size) -> Bool { @refuses(@choices[member][rank]) }
+// Whether a member's choice at this rank holds someone better, or never ranked them.
+fn Table.is_refused(self, member: Size, rank: Size) -> Bool {
+  choice = @choices[member][rank]
+  choice.rank_back > @last[choice.member]
+}
 
-// Whether this choice holds someone better than whoever chose them, or never ranked that member.
-fn Table.refuses(self, choice: Choice) -> Bool { choice.rank_back > @last[choice.member] }
+// It's `is_refused` at `second`, read from the copy. The two share no helper, since an importer
+// then fails to prove that the claims which call `is_refused` return.
+fn Table.is_second_refused(self, member: Size) -> Bool {
+  choice = @at_second[member]
+  choice.rank_back > @last[choice.member]
+}
 
 fn Table.has_first(self, member: Size) -> Bool { @first[member] < @choices[member].size }
 

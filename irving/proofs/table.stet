@@ -21,12 +21,16 @@ spec fn is_mirrored(choices: [List<Choice>]) -> Bool {
 
 // A search for a second choice that's still at 0 hasn't begun, and has nothing to copy.
 spec fn copies_seconds(copies: [Choice], choices: [List<Choice>], second: [Size]) -> Bool {
+  opaque
+
   copies.size == choices.size and second.size == choices.size and every member, rank in second {
     if 0 < rank < choices[member].size { copies[member] == choices[member][rank] }
   }
 }
 
 spec fn copies_lasts(copies: [Size], choices: [List<Choice>], last: [Size]) -> Bool {
+  opaque
+
   copies.size == choices.size and last.size == choices.size and every member, rank in last {
     if rank < choices[member].size { copies[member] == choices[member][rank].member }
   }
