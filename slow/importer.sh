@@ -66,11 +66,25 @@ pub fn desks(rankings: [List<Int>]) -> roommates.Outcome {
   roommates.pair_up(rankings)
 }
 
+pub fn rooms_by_full_name(
+  rankings: Map<List<Text>, List<List<Text>>>,
+  volunteers: [List<Text>],
+) -> named.RoomList<List<Text>> {
+  claim if succeeds {
+    every circle in result.circles {
+      named_rules.leaves_only(circle, rules.single_of(circle, volunteers), result.pairs)
+    }
+  }
+
+  named.room_list_with_volunteers(rankings, volunteers)
+}
+
 // The package's own proofs have no key like this one.
 type Guest = student(Int) | visitor(Text)
 
 fn main() {
   _ = rooms(Map())
+  _ = rooms_by_full_name(Map(), []) catch _ {}
   _ = by_number.pair_up([]) catch _ {}
   _ = by_number.room_list([]) catch _ {}
   _ = by_number.room_list_with_volunteers([], []) catch _ {}
