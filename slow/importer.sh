@@ -79,8 +79,15 @@ pub fn rooms_by_full_name(
   named.room_list_with_volunteers(rankings, volunteers)
 }
 
-// The package's own proofs have no key like this one.
 type Guest = student(Int) | visitor(Text)
+
+// Each of the restated claims is proved again for each kind of name that this is given.
+fn call_each<Name: Key + Copy + Owned>(rankings: Map<Name, List<Name>>) {
+  _ = by_name.pair_up(rankings) catch _ {}
+  _ = by_name.room_list(rankings) catch _ {}
+  _ = by_name.room_list_with_volunteers(rankings, []) catch _ {}
+  _ = by_name.check_pairs(rankings, []) catch _ {}
+}
 
 fn main() {
   _ = rooms(Map())
@@ -90,11 +97,12 @@ fn main() {
   _ = by_number.room_list_with_volunteers([], []) catch _ {}
   _ = by_number.check_pairs([], []) catch _ {}
 
-  guests = Map<Guest, List<Guest>>()
-  _ = by_name.pair_up(guests) catch _ {}
-  _ = by_name.room_list(guests) catch _ {}
-  _ = by_name.room_list_with_volunteers(guests, []) catch _ {}
-  _ = by_name.check_pairs(guests, []) catch _ {}
+  // A proof has its own unbounded lists and numbers, so names that are made of those matter most.
+  call_each<Guest>(Map())
+  call_each<List<Text>>(Map())
+  call_each<List<Int>>(Map())
+  call_each<(Text, List<Text>)>(Map())
+  call_each<(Text?, List<Int>)>(Map())
 }
 STET
 
