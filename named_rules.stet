@@ -313,13 +313,16 @@ pub spec fn spares_the_rest<Name: Key + Owned>(
   }
 }
 
-// Nobody else in this circle is alone.
-pub spec fn leaves_only<Name: Key + Owned>(
+// Nobody else in this circle is alone. Its names are `Exact` because `single_of`'s are. Otherwise a
+// caller whose names hold lists would have to prove that `single` fits in memory.
+pub spec fn leaves_only<Name: Equal + Exact>(
   circle: [Name],
   single: Name?,
   pairs: [(Name, Name)],
 ) -> Bool {
-  every member in circle { single == member or partner_in(pairs, member) is not none }
+  every member in circle {
+    single == member or any pair in pairs { pair.0 == member or pair.1 == member }
+  }
 }
 
 // How many of those who are alone didn't volunteer.

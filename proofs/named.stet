@@ -58,8 +58,9 @@ proof fn mistakes_alike<Name: Key + Owned>(
       == by_number[invalid.member].count_of(invalid.choice)
 }
 
-// `name` is the name of this number, or they're both none.
-spec fn is_name_of<Name: Key + Owned>(name: Name?, names: [Name], number: Int?) -> Bool {
+// `name` is the name of this number, or they're both none. It's `Exact` so that it can be given
+// what `sure_of` returns, even if a name holds lists.
+spec fn is_name_of<Name: Equal + Exact>(name: Name?, names: [Name], number: Int?) -> Bool {
   if number is some(member) {
     0 <= member < names.size and name == names[member]
   } else {
@@ -369,6 +370,30 @@ proof fn named_circles_are_to_blame<Name: Key + Owned>(
   }
 }
 
+proof fn partners_accept_by_number<Name: Key + Owned>(
+  rankings: Map<Name, List<Name>>,
+  names: [Name],
+  by_number: [List<Int>],
+  pairs: [(Name, Name)],
+  partners: [Int?],
+) {
+  require is_numbering(rankings, names, by_number) and are_pairs_of(pairs, names, partners)
+  require is_pairing(rankings, pairs)
+  claim rules.is_pairing(by_number, partners)
+
+  prove every member, entry in partners {
+    if entry is some(partner) {
+      partners[partner] == member and by_number[member].has(partner)
+    }
+  } by {
+    partner = entry else member
+    prove pairs.has((names[member], names[partner])) or pairs.has((names[partner], names[member]))
+    prove accept_each_other(rankings, names[member], names[partner])
+    prove partner_in(pairs, names[partner]) == names[member]
+    accepts_alike(rankings, names, by_number, (member, partner), (names[member], names[partner]))
+  }
+}
+
 // A stable pairing of the names gives one of their numbers, with as many left out.
 proof fn no_fewer_by_name<Name: Key + Owned>(
   rankings: Map<Name, List<Name>>,
@@ -396,7 +421,7 @@ proof fn no_fewer_by_name<Name: Key + Owned>(
 
   left_out = left_out_names.map(name => rank_in(names, name))
   prove are_pairs_of(pairs, names, partners)
-  prove rules.is_pairing(by_number, partners)
+  partners_accept_by_number(rankings, names, by_number, pairs, partners)
   stable_alike(rankings, names, by_number, pairs, partners, left_out_names, left_out)
 }
 
