@@ -122,6 +122,20 @@ So of those who didn't volunteer, no more are alone than if nobody had. **This p
 
 A volunteer may still get a roommate. A mistake in the rankings is refused first. Then a volunteer who isn't in the group makes the call fail with a `roommates.InvalidVolunteer`, which has the volunteer and their position in the list, counting from 0.
 
+## When a member withdraws
+The order of the map's keys decides ties, and who is last in a circle. **`rankings.swap_remove(name)` reorders the group,** since it moves the last member into the gap. That can change who is alone, even if whoever left had nothing to do with anyone. Comparing two maps won't show it, because `==` ignores their order.
+
+Use `retain`, which keeps the order. Take the member out of the others' rankings too, or those are refused for ranking a stranger.
+
+```stet
+fn withdraw(edit rankings: Map<Text, List<Text>>, leaver: Text) {
+  rankings.retain((member, _) => member != leaver)
+  for _, edit ranking in rankings { ranking.retain(choice => choice != leaver) }
+}
+```
+
+Call it as `withdraw(edit rankings, "Zoe")`, and take them off any list of volunteers or edited pairs as well. Others may still get new partners if the member had been ranked, since it's then a different group.
+
 ## What to expect
 - A ranking can be short or empty, and the group can be of any size. Two members are only paired if each ranks the other, so even a stable pairing may leave some alone.
 - A ranking that has a stranger, its own member or a repeat makes the call fail with a `roommates.InvalidChoice`, which says whose ranking it is and what's wrong.

@@ -427,3 +427,47 @@ test "a mistake in the rankings comes before one in the pairs, and stops a room 
   expect check_pairs(rankings, pairs) fails InvalidChoice { member: "Ann", choice, mistake }
   expect room_list(rankings) fails InvalidChoice { member: "Ann", choice, mistake }
 }
+
+// This is README.md's way to withdraw a member. Keep the two the same.
+fn withdraw(edit rankings: Map<Text, List<Text>>, leaver: Text) {
+  rankings.retain((member, _) => member != leaver)
+  for _, edit ranking in rankings { ranking.retain(choice => choice != leaver) }
+}
+
+fn with_zoe() -> Map<Text, List<Text>> { group(["Zoe", "Ann Bo Cy", "Bo Cy Ann", "Cy Ann Bo"]) }
+
+test "withdrawing someone unrelated leaves the same member alone" {
+  var rankings = with_zoe()
+  expect room_list(rankings).alone == ["Zoe", "Cy"]
+  withdraw(edit rankings, "Zoe")
+  list = room_list(rankings)
+  expect list.pairs == [("Ann", "Bo")] and list.alone == ["Cy"]
+}
+
+test "withdrawing someone who was ranked leaves no mistake" {
+  var rankings = with_zoe()
+  withdraw(edit rankings, "Bo")
+  list = room_list(rankings)
+  expect list.pairs == [("Ann", "Cy")] and list.alone == ["Zoe"]
+}
+
+test "`swap_remove` reorders the group, which changes who is alone" {
+  var rankings = with_zoe()
+  _ = rankings.swap_remove("Zoe")
+  expect rankings == ring()
+  expect room_list(rankings).alone == ["Bo"] and room_list(ring()).alone == ["Cy"]
+}
+
+test "after a withdrawal, the group is as if that member had never joined" (seed: Int, size: u8) {
+  var rng = random.new(seed)
+  everyone: List<Text> = List.filled_by(1 + size % 12, member => "#{member}")
+  var rankings = Map.of(everyone, member => {
+    (member, rng.sample(everyone.filter(other => other != member), rng.below(everyone.size)))
+  })
+
+  leaver = everyone[rng.below(everyone.size)]
+  rest = everyone.filter(member => member != leaver)
+  expected = Map.of(rest, member => (member, rankings[member].filter(other => other != leaver)))
+  withdraw(edit rankings, leaver)
+  expect rankings == expected and rankings.keys() == rest
+}
