@@ -177,7 +177,7 @@ Of `room_list`, `room_list_with_volunteers` and `check_pairs`:
 ### Where the proofs stop
 - That offers go first to those in need, and that the list by need is given unless the one by cost spares more, are only tested.
 - That the rest of a circle are paired with neighbors is proved by number, and only tested by name.
-- By name, the proofs cover keys that are a Text, an Int, or the sample record in proved.stet. To have them for another type, put a claim on your own function that calls the package, as slow/importer.sh does.
+- By name, the proofs cover keys that are a Text, an Int, or the sample record in proved.stet. To have them for another type, put a claim on your own function that calls the package. slow/importer.sh does that with every claim, for six kinds of name: a variant, a list of texts, a list of numbers, an optional list, a text with a list of texts, and an optional text with a list of numbers. Stet searches for the proofs afresh for each type, so use `stet prove --thorough`.
 - A function of yours that calls the package can prove any of these claims, including `never panics` and `terminates`. But a program that says `must not panic` or `must terminate` can't be released with a call of the package, since Stet doesn't meet those lines from the package's claims.
 - The proofs say that a call ends, but not how soon.
 - They don't say which of several stable pairings is returned, or which of several mistakes is reported.

@@ -347,26 +347,20 @@ proof fn named_circles_are_to_blame<Name: Key + Owned>(
       }
     }
   } by {
+    // The names are looked up by number, since `switches_alike` can't be given what `one_before`
+    // and `sure_of` return without a proof that it fits in memory.
     own = circles[at][place]
-    switches_alike(
-      rankings,
-      names,
-      by_number,
-      own,
-      one_before(circles[at], own),
-      one_before(circle, member),
-      number,
-    )
+    before = one_before(circles[at], own)
+    ones_before_alike(circle, names, circles[at], own)
+    switches_alike(rankings, names, by_number, own, before, names[before], number)
+
+    sure = sure_of(circles, partners[number], number)
     sure_of_alike(listed, names, circles, number, partners[number], partner_in(pairs, other))
-    switches_alike(
-      rankings,
-      names,
-      by_number,
-      number,
-      sure_of(circles, partners[number], number),
-      sure_of(listed, partner_in(pairs, other), other),
-      own,
-    )
+    if sure is some(kept) {
+      switches_alike(rankings, names, by_number, number, kept, names[kept], own)
+    } else {
+      switches_alike(rankings, names, by_number, number, none, none, own)
+    }
   }
 }
 
@@ -381,6 +375,7 @@ proof fn partners_accept_by_number<Name: Key + Owned>(
   require is_pairing(rankings, pairs)
   claim rules.is_pairing(by_number, partners)
 
+  // The package's own keys don't need these steps, but an importer's may.
   prove every member, entry in partners {
     if entry is some(partner) {
       partners[partner] == member and by_number[member].has(partner)
@@ -421,6 +416,8 @@ proof fn no_fewer_by_name<Name: Key + Owned>(
 
   left_out = left_out_names.map(name => rank_in(names, name))
   prove are_pairs_of(pairs, names, partners)
+
+  // Without this, the search is too long for some of an importer's keys.
   partners_accept_by_number(rankings, names, by_number, pairs, partners)
   stable_alike(rankings, names, by_number, pairs, partners, left_out_names, left_out)
 }

@@ -101,6 +101,7 @@ fn main() {
   call_each<Guest>(Map())
   call_each<List<Text>>(Map())
   call_each<List<Int>>(Map())
+  call_each<List<Int>?>(Map())
   call_each<(Text, List<Text>)>(Map())
   call_each<(Text?, List<Int>)>(Map())
 }
