@@ -498,7 +498,6 @@ fn pairing<Name: Key + Copy + Owned>(
   var pairs = List<(Name, Name)>(), unpaired = List<Name>()
   for member, entry in partners {
     invariant has_listed(pairs, unpaired, names, partners, left_out, member)
-    invariant if left_out.is_empty() { unpaired == alone_among(names, partners, member) }
 
     // Both lists stay in order, since each only has members who came before this one.
     invariant is_in_order(names, pairs, unpaired)

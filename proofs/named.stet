@@ -359,6 +359,7 @@ proof fn named_circles_are_to_blame<Name: Key + Owned>(
     if sure is some(kept) {
       switches_alike(rankings, names, by_number, number, kept, names[kept], own)
     } else {
+      // They're sure of nobody.
       switches_alike(rankings, names, by_number, number, none, none, own)
     }
   }
@@ -383,7 +384,11 @@ proof fn partners_accept_by_number<Name: Key + Owned>(
   } by {
     partner = entry else member
     prove pairs.has((names[member], names[partner])) or pairs.has((names[partner], names[member]))
+
+    // Any pair accept each other.
     prove accept_each_other(rankings, names[member], names[partner])
+
+    // Each is the other's partner.
     prove partner_in(pairs, names[partner]) == names[member]
     accepts_alike(rankings, names, by_number, (member, partner), (names[member], names[partner]))
   }

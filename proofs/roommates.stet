@@ -12,8 +12,6 @@ proof fn volunteers_leave_no_more_alone(rankings: [List<Int>]) {
     }
   } by {
     if pair_up(rankings) returns outcome and outcome is :impossible(impasse) {
-      is_housed_by_offers(rankings, impasse, volunteers)
-      is_housed_by_offers(rankings, impasse, [])
       offers.volunteers_leave_no_more_alone(
         rankings,
         group.choices_of(rankings),
@@ -22,15 +20,4 @@ proof fn volunteers_leave_no_more_alone(rankings: [List<Int>]) {
       )
     }
   }
-}
-
-proof fn is_housed_by_offers(rankings: [List<Int>], impasse: Impasse, volunteers: [Int]) {
-  require offers.can_be_passed(rankings, volunteers)
-  require pair_up(rankings) returns outcome and outcome == :impossible(impasse)
-  claim if room_list_with_volunteers(rankings, volunteers) returns list {
-    list.partners
-      == offers.house(rankings, group.choices_of(rankings), impasse, volunteers).partners
-  }
-
-  unfold room_list_with_volunteers
 }

@@ -60,7 +60,6 @@ pub fn house(
   claim never panics
 
   parties = parties_of(impasse.circles, impasse.fallback)
-  proof parties_are_circles(rankings, impasse, parties)
   volunteer_of = first_volunteers(parties, volunteers)
   proof singles_are_found(rankings, impasse, parties, volunteers, volunteer_of)
   offers = cheapest_first(offers_among(rankings, choices, parties))
@@ -109,7 +108,6 @@ fn house_in_turn(
 
   claim never panics
 
-  proof parties_are_circles(rankings, impasse, parties)
   var partners = take_offers(rankings, offers, parties, impasse.fallback)
 
   // Some offers may have been dropped, but never one whose members could both end up alone.
@@ -121,7 +119,6 @@ fn house_in_turn(
   // The rules follow from what each stage leaves.
   proof housing_is_pairing(rankings, impasse, parties, taken, housing)
   proof just_singles_are_alone(rankings, impasse, parties, volunteer_of, taken, housing)
-  proof no_two_are_alone(rankings, impasse, parties, volunteer_of, taken, housing)
   prove every one in 0..rankings.size {
     every other in 0..rankings.size {
       if is_switch(rankings, housing.partners, one, other) {

@@ -300,33 +300,6 @@ proof fn housing_is_pairing(
   }
 }
 
-// Whoever is alone is in a party that took no offer, and is the only one of it who's alone.
-proof fn no_two_are_alone(
-  rankings: [List<Int>],
-  impasse: Impasse,
-  parties: [Int?],
-  volunteer_of: [Int?],
-  taken: [Int?],
-  housing: Housing,
-) {
-  require is_housed(rankings, impasse, parties, taken, housing)
-    and leaves_no_offer(rankings, parties, volunteer_of, taken)
-  require are_in_their_parties(volunteer_of, parties)
-    and are_takers_or_singles(impasse.circles, volunteer_of, housing.stepped_out, taken)
-  claim leaves_no_two_alone(rankings, housing.partners)
-
-  parties_are_circles(rankings, impasse, parties)
-  prove every member, entry in housing.partners {
-    if entry is none {
-      parties[member] is not none and not is_served(parties, taken, parties[member])
-    }
-  }
-
-  prove every member, entry in housing.partners {
-    if entry is none { may_be_single(parties, volunteer_of, member) }
-  }
-}
-
 // No two members would both rather have each other than whom they're sure of.
 proof fn sure_partners_hold(rankings: [List<Int>], impasse: Impasse, one: Int, other: Int) {
   require is_impasse_of(rankings, impasse)
@@ -385,7 +358,8 @@ proof fn switches_have_one_who_stepped_out(
 }
 
 // Those who are alone are one from each party that took no offer: its first volunteer, if it has
-// one, and otherwise the member whose number it goes by.
+// one, and otherwise the member whose number it goes by. An offer between two of them would be
+// vital, which is why no two who accept each other are both alone.
 spec fn leaves_just_singles(
   parties: [Int?],
   volunteer_of: [Int?],
@@ -462,14 +436,9 @@ pub proof fn volunteers_leave_no_more_alone(
   taken = take_offers(rankings, offers, parties, impasse.fallback)
   by_cost = house_in_turn(rankings, impasse, parties, volunteer_of, offers).partners
   usual = house_in_turn(rankings, impasse, parties, nobody, offers).partners
-  prove house(rankings, choices, impasse, []).partners == usual
-  prove count_unwilling(house(rankings, choices, impasse, volunteers).partners, volunteers)
-    <= count_unwilling(by_cost, volunteers)
   prove leaves_just_singles(parties, volunteer_of, taken, by_cost)
   prove leaves_just_singles(parties, nobody, taken, usual)
   prove every member, entry in by_cost {
     if entry is none and not volunteers.has(member) { usual[member] is none }
   }
-
-  prove count_unwilling(by_cost, volunteers) <= count_unwilling(usual, volunteers)
 }
