@@ -77,7 +77,7 @@ expect roommates.check_pairs(four, [(3, 1), (2, 0)])
 
 If a stable pairing exists, the room list is `pair_up`'s. Otherwise:
 - The fallback's pairs outside the circles stay.
-- An *offer* is two members who accept each other. Each is in a circle or unpaired in the fallback, and they aren't in the same circle. Its cost is the sum of their places in each other's rankings, as given, counting from 1.
+- An *offer* is two members who accept each other. Each is in a circle or unpaired in the fallback, and they aren't in the same circle. Its cost is the sum of their places in each other's rankings, as given, counting from 1. Someone who doesn't rank a member back still takes up a place in that member's ranking.
 - Offers are considered cheapest first. A tie goes to the one whose earlier member comes first in the group, and then likewise by its other member. An offer becomes a pair, unless either member, or anyone in either's circle, has already taken one.
 - One member *steps out* of each circle: the one who took an offer, or else its last, who stays alone. The others pair off with their neighbors, starting just after that member.
 
@@ -137,7 +137,7 @@ fn withdraw(edit rankings: Map<Text, List<Text>>, leaver: Text) {
 Call it as `withdraw(edit rankings, "Zoe")`, and take them off any list of volunteers or edited pairs as well. Others may still get new partners if the member had been ranked, since it's then a different group.
 
 ## What to expect
-- A ranking can be short or empty, and the group can be of any size. Two members are only paired if each ranks the other, so even a stable pairing may leave some alone.
+- A ranking can be short or empty, and the group can be of any size. Ranking someone who doesn't rank you back isn't a mistake, but two members are only paired if each ranks the other. So even a stable pairing may leave some alone.
 - A ranking that has a stranger, its own member or a repeat makes the call fail with a `roommates.InvalidChoice`, which says whose ranking it is and what's wrong.
 - A circle starts with whichever of its members comes first in the rankings. Each member prefers the next to the one before, and the last is the one whom `pair_up` leaves out.
 - Someone whom `pair_up` leaves out gets no partner, even if they and another member who has none would accept each other.
