@@ -3,7 +3,8 @@
 // tmp/neighbors`. The gate's build isn't optimized, and its yardstick lets too much through.
 
 import random
-import ../test/large { neighbors, renumbered, run_neighbors, solved }
+import ../test/large { run_neighbors, solved }
+import ../test/support/groups { neighbors, renumbered }
 
 const size = 500_000
 

@@ -1,10 +1,11 @@
 // Times the room list and the check on the large groups that test/large.stet has no time for. Build
 // it with `stet build slow/office.stet -o tmp/office`, since `stet run` doesn't optimize.
 
-import ../test/large {
-  after_circles, circles, complete, long_path, neighbors, renumbered, run_office_calls,
-  run_with_volunteers, sparse, unanimous, with_names,
+import ../test/large { run_office_calls, run_with_volunteers }
+import ../test/support/groups {
+  after_circles, circles, complete, long_path, neighbors, renumbered, sparse, unanimous,
 }
+import ../test/support/names { with_names }
 
 fn main() {
   run_office_calls("3,000 members who rank everyone", complete(3_000))

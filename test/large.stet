@@ -4,12 +4,15 @@
 import random
 import roommates { CheckedList, Outcome, Partners, RoomList }
 import ../named
+import ./support/groups {
+  after_circles, beside_a_circle, circles, complete, long_path, neighbors, renumbered, sparse, star,
+  unanimous,
+}
+import ./support/names { name_of, names_of, outcome_by_name, pairing_by_name, with_names }
+import ./support/timer { timed }
 
 const limit_by_number = 1s
 const limit_by_name = 2s
-
-// What `yardstick` takes under `stet test --scripts`, on the machine that README.md was timed on.
-const usual_yardstick = 200ms
 
 fn main() {
   _ = solved("3,000 members who rank everyone", complete(3_000))
@@ -69,34 +72,6 @@ pub fn run_neighbors() {
   if list.partners != partners or named_list.pairs != pairing_by_name(partners, Set()).pairs {
     panic("the room list isn't the stable pairing")
   }
-}
-
-// Times a fixed job that shares no code with the package, but jumps around in memory as it does.
-fn yardstick() -> Duration {
-  started = Clock.monotonic()
-  var rng = random.new(3), items = List.filled_by(10_000_000, at => at)
-  rng.shuffle(edit items)
-  if items.is_sorted() { panic("the shuffle did nothing") }
-  Clock.monotonic() - started
-}
-
-// A slower or busier machine gets longer, in proportion, and a call gets five tries.
-fn timed<Answer: Owned>(title: Str, limit: Duration, call: fn() -> Answer) -> Answer {
-  for _ in 0..5 {
-    started = Clock.monotonic()
-    answer = call()
-    elapsed = Clock.monotonic() - started
-    allowed = if elapsed < limit {
-      limit
-    } else {
-      max(limit, limit * yardstick().ms() / usual_yardstick.ms())
-    }
-
-    Console.print("{title}: {elapsed.ms()} ms, out of {allowed.ms()}")
-    if elapsed < allowed { return answer }
-  }
-
-  panic("that took too long")
 }
 
 pub fn solved(title: Str, rankings: [List<Int>]) -> Outcome {
@@ -171,9 +146,9 @@ pub fn run_with_volunteers(rankings: [List<Int>], by_name: Map<Text, List<Text>>
     }
   }
 
-  names = volunteers.map(name_of)
+  named_volunteers = volunteers.map(name_of)
   named_list = timed("    by name", 2 * limit_by_name, () => {
-    named.room_list_with_volunteers(by_name, names) catch invalid { panic("{invalid}") }
+    named.room_list_with_volunteers(by_name, named_volunteers) catch invalid { panic("{invalid}") }
   })
 
   if named_list.pairs != pairing_by_name(list.partners, Set()).pairs {
@@ -248,39 +223,6 @@ fn switches_in(rankings: [List<Int>], partners: Partners) -> List<(Int, Int)> {
   switches
 }
 
-fn name_of(member: Int) -> Text { "#{member}" }
-
-fn names_of(two: (Int, Int)) -> (Text, Text) { (name_of(two.0), name_of(two.1)) }
-
-pub fn with_names(rankings: [List<Int>]) -> Map<Text, List<Text>> {
-  var by_name = Map<Text, List<Text>>()
-  for member, ranking in rankings { by_name[name_of(member)] = ranking.map(name_of) }
-  by_name
-}
-
-fn outcome_by_name(outcome: Outcome) -> named.Outcome<Text> {
-  match outcome {
-    :stable(partners) => :stable(pairing_by_name(partners, Set()))
-    :impossible(impasse) => :impossible(named.Impasse {
-      circles: impasse.circles.map(circle => circle.map(name_of)),
-      left_out: impasse.left_out.map(name_of),
-      fallback: pairing_by_name(impasse.fallback, Set.of(impasse.left_out)),
-    })
-  }
-}
-
-fn pairing_by_name(partners: Partners, left_out: Set<Int>) -> named.Pairing<Text> {
-  included =
-    List.filled_by(partners.size, member => member).filter(member => not left_out.has(member))
-  named.Pairing {
-    pairs: included.filter_map(member => {
-      partner = try partners[member]
-      if member < partner { (name_of(member), name_of(partner)) } else { none }
-    }),
-    unpaired: included.filter(member => partners[member] is none).map(name_of),
-  }
-}
-
 fn check_stable(rankings: [List<Int>], partners: Partners, left_out: Set<Int>) {
   var wishes = Set<(Int, Int)>()
   for member, ranking in rankings {
@@ -297,95 +239,4 @@ fn check_stable(rankings: [List<Int>], partners: Partners, left_out: Set<Int>) {
       wishes.add((member, other))
     }
   }
-}
-
-pub fn unanimous(size: Int) -> List<List<Int>> {
-  everyone = List.filled_by(size, member => member)
-  everyone.map(member => everyone.filter(other => other != member))
-}
-
-pub fn complete(size: Int) -> List<List<Int>> { shuffled(unanimous(size)) }
-
-pub fn sparse(size: Int, friendships: Int) -> List<List<Int>> {
-  var rng = random.new(1), rankings = List.filled(size, List<Int>())
-  for _ in 0..friendships {
-    (one, other) = (rng.below(size), rng.below(size))
-    if one == other { continue }
-    rankings[one].push_unique(other)
-    rankings[other].push_unique(one)
-  }
-
-  shuffled(rankings)
-}
-
-fn shuffled(take rankings: List<List<Int>>) -> List<List<Int>> {
-  var rng = random.new(2)
-  for edit ranking in rankings { rng.shuffle(edit ranking) }
-  rankings
-}
-
-// Around a ring, each member ranks those who are these distances ahead, and then those as far
-// behind, in the opposite order. So the rotations take everyone halfway down their ranking.
-pub fn neighbors(size: Int, distances: [Int]) -> List<List<Int>> {
-  steps = distances + distances.reversed().map(distance => -distance)
-  List.filled_by(size, member => steps.map(step => (member + step).floor_mod(size)))
-}
-
-// It's the same group, but members who rank each other are no longer close together in memory.
-pub fn renumbered(rankings: [List<Int>]) -> List<List<Int>> {
-  var rng = random.new(6), numbers = List.filled_by(rankings.size, member => member)
-  rng.shuffle(edit numbers)
-  var result = List.filled(rankings.size, List<Int>())
-  for member, ranking in rankings {
-    result[numbers[member]] = ranking.map(other => numbers[other])
-  }
-
-  result
-}
-
-// The hub ranks the others in the opposite order to their proposals, so each displaces the last.
-fn star(size: Int) -> List<List<Int>> {
-  var rankings: List<List<Int>> = List.filled(size + 1, [0])
-  rankings[0] = List.filled_by(size, rank => size - rank)
-  rankings
-}
-
-pub fn circles(count: Int, size: Int) -> List<List<Int>> {
-  List.filled_by(count * size, member => {
-    start = member - member % size
-    [start + (member + 1) % size, start + (member + size - 1) % size]
-  })
-}
-
-fn beside_a_circle(take rankings: List<List<Int>>) -> List<List<Int>> {
-  (a, b, c) = (rankings.size, rankings.size + 1, rankings.size + 2)
-  rankings.append([[b, c], [c, a], [a, b]])
-  rankings
-}
-
-// Puts everyone in a circle of three, so that all their other choices can only be offers.
-pub fn after_circles(rankings: [List<Int>]) -> List<List<Int>> {
-  var result = circles(rankings.size / 3, 3)
-  for member, ranking in rankings {
-    result[member].append(ranking.filter(other => other / 3 != member / 3))
-  }
-
-  result
-}
-
-// The first 2 * size members are an even circle, which makes a path of `size` members. The last of
-// those also ranks one member in each of `size` circles of four, so the path leads to each in turn.
-pub fn long_path(size: Int) -> List<List<Int>> {
-  var rankings = List<List<Int>>()
-  for member in 0..size { rankings.push([size + member, size + (member + 1) % size]) }
-  for member in 0..size { rankings.push([(member + size - 1) % size, member]) }
-
-  end = size - 1
-  for _ in 0..size {
-    (a, b, c, d) = (rankings.size, rankings.size + 1, rankings.size + 2, rankings.size + 3)
-    rankings.append([[d, end, c], [c, d], [a, b], [b, a]])
-    rankings[end].insert(rankings[end].size - 1, a)
-  }
-
-  rankings
 }
