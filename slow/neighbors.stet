@@ -3,13 +3,13 @@
 // tmp/neighbors`. The gate's build isn't optimized, and its yardstick lets too much through.
 
 import random
-import ../test/large { run_neighbors, solved }
+import ../test/support/calls { time_and_check_neighbors, time_and_check_pair_up }
 import ../test/support/groups { neighbors, renumbered }
 
 const size = 500_000
 
 fn main() {
-  run_neighbors()
+  time_and_check_neighbors()
 
   // Those who are ranked may be near or far, so that some groups have no numbering that would keep
   // them together. Their sizes vary, and with them the number and length of their circles.
@@ -36,5 +36,5 @@ fn main() {
 }
 
 fn run(title: Str, rankings: [List<Int>]) {
-  _ = solved("{rankings.size} members, {title}", renumbered(rankings))
+  _ = time_and_check_pair_up("{rankings.size} members, {title}", renumbered(rankings))
 }

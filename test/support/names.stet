@@ -1,6 +1,6 @@
 // Gives numbered members short names, and says what a call by name should then answer.
 
-import roommates { Outcome, Partners }
+import roommates { CheckedList, Outcome, Partners, RoomList }
 import ../../named
 
 pub fn name_of(member: Int) -> Text { "#{member}" }
@@ -24,7 +24,27 @@ pub fn outcome_by_name(outcome: Outcome) -> named.Outcome<Text> {
   }
 }
 
-pub fn pairing_by_name(partners: Partners, left_out: Set<Int>) -> named.Pairing<Text> {
+pub fn room_list_by_name(list: RoomList) -> named.RoomList<Text> {
+  pairing = pairing_by_name(list.partners, Set())
+  named.RoomList {
+    pairs: pairing.pairs,
+    alone: pairing.unpaired,
+    circles: list.circles.map(circle => circle.map(name_of)),
+    stepped_out: list.stepped_out.map(name_of),
+    switches: list.switches.map(names_of),
+  }
+}
+
+pub fn checked_list_by_name(checked: CheckedList) -> named.CheckedList<Text> {
+  pairing = pairing_by_name(checked.partners, Set())
+  named.CheckedList {
+    pairs: pairing.pairs,
+    alone: pairing.unpaired,
+    switches: checked.switches.map(names_of),
+  }
+}
+
+fn pairing_by_name(partners: Partners, left_out: Set<Int>) -> named.Pairing<Text> {
   included =
     List.filled_by(partners.size, member => member).filter(member => not left_out.has(member))
   named.Pairing {
