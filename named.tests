@@ -81,42 +81,6 @@ test "any rankings at all get an answer, unless one of them has a mistake" (
   expect mistakes.is_empty()
 }
 
-// The ids go down as the numbers go up, so that a mix-up of the two would show.
-fn id_of(member: Int) -> Int { 1000 - 7 * member }
-
-fn expect_same(pairing: Pairing<Int>, partners: [Int?], left_out: [Int]) {
-  expect 2 * pairing.pairs.size + pairing.unpaired.size + left_out.size == partners.size
-  for member, entry in partners {
-    if entry is some(partner) {
-      expect pairing.pairs.has((id_of(min(member, partner)), id_of(max(member, partner))))
-    } else {
-      expect pairing.unpaired.has(id_of(member)) != left_out.has(member)
-    }
-  }
-}
-
-test "members with ids get the same answer as members with numbers" {
-  var rng = random.new(2)
-  for round in 0..1000 {
-    size = 1 + round % 12
-    everyone = List.filled_by(size, member => member)
-    rankings = everyone.map(member => {
-      rng.sample(everyone.filter(other => other != member), max(size - 1 - rng.below(3), 0))
-    })
-
-    by_id = Map.of(everyone, member => (id_of(member), rankings[member].map(id_of)))
-    match (pair_up(by_id), roommates.pair_up(rankings)) {
-      (:stable(pairing), :stable(partners)) => expect_same(pairing, partners, [])
-      (:impossible(found), :impossible(expected)) => {
-        expect found.circles == expected.circles.map(circle => circle.map(id_of))
-        expect found.left_out == expected.left_out.map(id_of)
-        expect_same(found.fallback, expected.fallback, expected.left_out)
-      }
-      else => panic("only one of them is stable")
-    }
-  }
-}
-
 fn four() -> Map<Text, List<Text>> {
   group(["Ann Bo Cy Di", "Bo Cy Ann Di", "Cy Ann Bo Di", "Di Ann Bo"])
 }

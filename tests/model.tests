@@ -3,6 +3,7 @@
 
 import random
 import roommates { Impasse, Partners }
+import ./generated { every_group_of_four, random_group, tangled_rings }
 
 pub fn would_switch(ranking: [Int], partner: Int?, other: Int) -> Bool {
   rank = ranking.find(other) else return false
@@ -116,57 +117,10 @@ fn checked_answer(rankings: [List<Int>]) -> Int {
   }
 }
 
-// Lists every ranking of some or all of these members.
-pub fn all_rankings(members: [Int]) -> List<List<Int>> {
-  var rankings: List<List<Int>> = [[]]
-  for best in members {
-    for rest in all_rankings(members.filter(other => other != best)) {
-      rankings.push([best] + rest)
-    }
-  }
-
-  rankings
-}
-
-// Each member ranks each other one with this chance, in a random order.
-pub fn random_group(edit rng: random.Rng, size: Int, chance: F64) -> List<List<Int>> {
-  List.filled_by(size, member => {
-    var ranking = List<Int>()
-    for other in 0..size {
-      if other != member and rng.chance(chance) { ranking.push(other) }
-    }
-
-    rng.shuffle(edit ranking)
-    ranking
-  })
-}
-
-// Random groups seldom have two circles. This one starts as three rings of three and a loner, and
-// then some other members rank each other too, which may or may not break their rings up.
-fn tangled_rings(edit rng: random.Rng) -> List<List<Int>> {
-  var rankings: List<List<Int>> = List.filled_by(9, member => [(member + 3) % 9, (member + 6) % 9])
-  rankings.push([])
-  for _ in 0..rng.below(12) {
-    (one, other) = (rng.below(10), rng.below(10))
-    if one == other or rankings[one].has(other) { continue }
-    rankings[one].insert(rng.below(rankings[one].size + 1), other)
-    rankings[other].insert(rng.below(rankings[other].size + 1), one)
-  }
-
-  rankings
-}
-
 test "every group of four agrees with the search" {
   set_time_limit(120s)
-  for a in all_rankings([1, 2, 3]) {
-    for b in all_rankings([0, 2, 3]) {
-      for c in all_rankings([0, 1, 3]) {
-        for d in all_rankings([0, 1, 2]) {
-          rankings = [a, b, c, d]
-          expect checked_answer(rankings) == fewest_left_out(rankings)
-        }
-      }
-    }
+  for rankings in every_group_of_four() {
+    expect checked_answer(rankings) == fewest_left_out(rankings)
   }
 }
 

@@ -2,11 +2,13 @@
 
 import random
 import roommates { CheckedList, InvalidPair, PairMistake, Partners, RoomList }
-import ../named
-import ./model { all_rankings, random_group, would_switch }
+import ./generated {
+  all_rankings, every_group_of_four, random_group, random_volunteers, rings_with_offers,
+}
+import ./model { would_switch }
 
 // Lists every two members, in order.
-fn twos(size: Int) -> List<(Int, Int)> {
+pub fn twos(size: Int) -> List<(Int, Int)> {
   var found = List<(Int, Int)>()
   for one in 0..size {
     for other in one + 1..size { found.push((one, other)) }
@@ -194,40 +196,9 @@ fn checked_room_list(rankings: [List<Int>], volunteers: [Int] = []) -> RoomList 
   list
 }
 
-// Rings of three, five or seven, and loners, with their numbers shuffled. Others are then ranked
-// too, not always in return and mostly at the end, so there are many circles, offers and ties.
-fn rings_with_offers(edit rng: random.Rng, size: Int) -> List<List<Int>> {
-  var rankings = List.filled(size, List<Int>()), waiting = List.filled_by(size, member => member)
-  rng.shuffle(edit waiting)
-  while not waiting.is_empty() {
-    ring = waiting.split_off(max(waiting.size - 1 - 2 * rng.below(4), 0))
-    if ring.size < 3 { continue }
-    for at, member in ring {
-      rankings[member] = [ring[(at + 1) % ring.size], ring[(at + ring.size - 1) % ring.size]]
-    }
-  }
-
-  for _ in 0..rng.below(2 * size) {
-    (one, other) = (rng.below(size), rng.below(size))
-    for (member, choice) in [(one, other), (other, one)] {
-      if member == choice or rankings[member].has(choice) or rng.chance(0.1) { continue }
-      edit ranking = rankings[member]
-      ranking.insert(if rng.chance(0.1) { 0 } else { ranking.size }, choice)
-    }
-  }
-
-  rankings
-}
-
 test "every group of four gets the plain room list" {
   set_time_limit(120s)
-  for a in all_rankings([1, 2, 3]) {
-    for b in all_rankings([0, 2, 3]) {
-      for c in all_rankings([0, 1, 3]) {
-        for d in all_rankings([0, 1, 2]) { _ = checked_room_list([a, b, c, d]) }
-      }
-    }
-  }
+  for rankings in every_group_of_four() { _ = checked_room_list(rankings) }
 }
 
 test "a random group gets the plain room list" (seed: Int, size: u8) {
@@ -250,21 +221,10 @@ test "groups with many circles get the plain room list, whether or not each take
 test "every group of four with a circle gets the plain room list, whoever volunteers" {
   set_time_limit(120s)
   lists = all_rankings([0, 1, 2, 3])
-  for a in all_rankings([1, 2, 3]) {
-    for b in all_rankings([0, 2, 3]) {
-      for c in all_rankings([0, 1, 3]) {
-        for d in all_rankings([0, 1, 2]) {
-          if roommates.pair_up([a, b, c, d]) is :stable(_) { continue }
-          for volunteers in lists { _ = checked_room_list([a, b, c, d], volunteers) }
-        }
-      }
-    }
+  for rankings in every_group_of_four() {
+    if roommates.pair_up(rankings) is :stable(_) { continue }
+    for volunteers in lists { _ = checked_room_list(rankings, volunteers) }
   }
-}
-
-// There may be none or nearly everyone, and some are listed twice.
-fn random_volunteers(edit rng: random.Rng, size: Int) -> List<Int> {
-  List.filled_by(rng.below(size + 1), _ => rng.below(size))
 }
 
 test "a random group with volunteers gets the plain room list" (seed: Int, size: u8) {
@@ -273,7 +233,7 @@ test "a random group with volunteers gets the plain room list" (seed: Int, size:
   _ = checked_room_list(rankings, random_volunteers(edit rng, rankings.size))
 }
 
-test "so do groups with many circles and volunteers, who take many of the single rooms" {
+test "groups with many circles and volunteers get the plain room list, with many in single rooms" {
   set_time_limit(120s)
   var rng = random.new(5), housed_count = 0, alone_count = 0
   for round in 0..600 {
@@ -296,33 +256,4 @@ test "nobody's volunteering leaves more of the others alone" {
     rankings = rings_with_offers(edit rng, 8 + round % 20)
     for volunteer in 0..rankings.size { _ = checked_room_list(rankings, [volunteer]) }
   }
-}
-
-// The ids go down as the numbers go up, so that sorting by them would show.
-fn id_of(member: Int) -> Int { 1000 - 7 * member }
-
-fn ids_of(two: (Int, Int)) -> (Int, Int) { (id_of(two.0), id_of(two.1)) }
-
-test "members with ids get the same lists as members with numbers" (seed: Int, size: u8) {
-  var rng = random.new(seed)
-  rankings = rings_with_offers(edit rng, 1 + size / 4)
-  everyone = List.filled_by(rankings.size, member => member)
-  by_id = Map.of(everyone, member => (id_of(member), rankings[member].map(id_of)))
-  volunteers = if each(false, true) { random_volunteers(edit rng, rankings.size) } else { [] }
-  list = roommates.room_list_with_volunteers(rankings, volunteers)
-  pairs = twos(rankings.size).filter(((one, other)) => list.partners[one] == other).map(ids_of)
-  alone = everyone.filter(member => list.partners[member] is none).map(id_of)
-  switches = list.switches.map(ids_of)
-  expected = named.RoomList {
-    pairs,
-    alone,
-    circles: list.circles.map(circle => circle.map(id_of)),
-    stepped_out: list.stepped_out.map(id_of),
-    switches,
-  }
-
-  expect named.room_list_with_volunteers(by_id, volunteers.map(id_of)) == expected
-  if volunteers.is_empty() { expect named.room_list(by_id) == expected }
-  expect named.check_pairs(by_id, pairs.reversed().map(((one, other)) => (other, one)))
-    == named.CheckedList { pairs, alone, switches }
 }
