@@ -1,52 +1,9 @@
 import random
-
-// Reads lines such as "Ann Bo Cy", which says that Ann would like Bo best, and then Cy.
-fn group(lines: [Str]) -> Map<Text, List<Text>> {
-  var rankings = Map<Text, List<Text>>()
-  for line in lines {
-    words: List<Text> = line.words().map(word => "{word}")
-    rankings[words[0]] = copy words[1..]
-  }
-
-  rankings
-}
+import ./tests/worked/groups { group }
 
 test "pairs come in the order of the members" {
   expect pair_up(group(["Di Ann Bo", "Cy Bo", "Eve Ann", "Bo Di Cy", "Ann Di Eve"]))
     == :stable(Pairing { pairs: [("Di", "Ann"), ("Cy", "Bo")], unpaired: ["Eve"] })
-}
-
-test "an empty group is stable" {
-  expect pair_up(group([])) == :stable(Pairing { pairs: [], unpaired: [] })
-}
-
-test "being left out isn't the same as being unpaired" {
-  expect pair_up(group(["Ann Bo Cy Di", "Bo Cy Ann Di", "Cy Ann Bo Di", "Di Ann Bo Cy"]))
-    == :impossible(Impasse {
-      circles: [["Ann", "Bo", "Cy"]],
-      left_out: ["Cy"],
-      fallback: Pairing { pairs: [("Ann", "Bo")], unpaired: ["Di"] },
-    })
-}
-
-test "a mistake is reported by name" {
-  expect pair_up(group(["Ann Bo", "Bo Anne"])) fails InvalidChoice {
-    member: "Bo",
-    choice: "Anne",
-    mistake: :not_a_member,
-  }
-
-  expect pair_up(group(["Ann Bo", "Bo Bo"])) fails InvalidChoice {
-    member: "Bo",
-    choice: "Bo",
-    mistake: :themself,
-  }
-
-  expect pair_up(group(["Ann Bo Bo", "Bo"])) fails InvalidChoice {
-    member: "Ann",
-    choice: "Bo",
-    mistake: :repeated,
-  }
 }
 
 // With so few names, strangers and repeats are common.

@@ -1,58 +1,3 @@
-test "an empty group, and a group of one, are stable" {
-  expect pair_up([]) == :stable([])
-  expect pair_up([[]]) == :stable([none])
-}
-
-test "Irving's six members have a stable pairing" {
-  rankings: List<List<Int>> = [
-    [3, 5, 1, 4, 2],
-    [5, 2, 4, 0, 3],
-    [3, 4, 0, 5, 1],
-    [1, 5, 4, 0, 2],
-    [3, 1, 2, 5, 0],
-    [4, 0, 3, 1, 2],
-  ]
-
-  expect pair_up(rankings) == :stable([5, 2, 1, 4, 3, 0])
-}
-
-test "an odd number of members can be stable, with one of them alone" {
-  expect pair_up([[1, 2], [0, 2], [0, 1]]) == :stable([1, 0, none])
-}
-
-test "members who don't both accept each other stay alone" {
-  expect pair_up([[1], [2], [0]]) == :stable([none, none, none])
-}
-
-test "Gale and Shapley's four members have no stable pairing" {
-  expect pair_up([[1, 2, 3], [2, 0, 3], [0, 1, 3], [0, 1, 2]])
-    == :impossible(Impasse { circles: [[0, 1, 2]], left_out: [2], fallback: [1, 0, none, none] })
-}
-
-test "every circle is reported, in the order that its members chase one another" {
-  five: List<List<Int>> = [[2, 3], [3, 4], [4, 0], [0, 1], [1, 2]]
-  three: List<List<Int>> = [[7, 6], [5, 7], [6, 5]]
-  pair: List<List<Int>> = [[9], [8]]
-  expect pair_up(five + three + pair) == :impossible(Impasse {
-    circles: [[0, 2, 4, 1, 3], [5, 7, 6]],
-    left_out: [3, 6],
-    fallback: [2, 4, 0, none, 1, 7, none, 5, 9, 8],
-  })
-}
-
-test "an odd ring that isn't to blame costs nobody their place" {
-  // 3, 4 and 5 chase one another too, but 5 and 6 are each other's first choice.
-  expect pair_up([[1, 2], [2, 0], [0, 1], [4, 5], [5, 3], [6, 3, 4], [5]]) == :impossible(Impasse {
-    circles: [[0, 1, 2]],
-    left_out: [2],
-    fallback: [1, 0, none, 4, 3, 6, 5],
-  })
-}
-
-test "a mistake in the rankings is reported" {
-  expect pair_up([[1], [2]]) fails InvalidChoice { member: 1, choice: 2, mistake: :not_a_member }
-}
-
 const four: List<List<Int>> = [[1, 2, 3], [2, 0, 3], [0, 1, 3], [0, 1]]
 
 test "a stable pairing is the room list" {

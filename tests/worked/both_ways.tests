@@ -1,0 +1,64 @@
+// Lets a worked case be written once, by name, and run both ways. Each function here answers or
+// fails as its namesake in named.stet does, once it has checked that the call by number agrees.
+
+import roommates { InvalidChoice, Partners }
+import ../../named
+import ./groups { Rankings }
+
+pub fn pair_up(rankings: Rankings) -> named.Outcome<Text> {
+  by_number = numbered(rankings)
+  outcome = named.pair_up(rankings) catch invalid {
+    expect roommates.pair_up(by_number) fails choice_by_number(rankings, invalid)
+    fail invalid
+  }
+
+  expect roommates.pair_up(by_number) == outcome_by_number(rankings, outcome)
+  outcome
+}
+
+// A stranger gets the lowest number that no member has.
+fn number_of(rankings: Rankings, name: Text) -> Int {
+  rankings.keys().find(name) else rankings.size
+}
+
+fn numbers_of(rankings: Rankings, names: [Text]) -> List<Int> {
+  names.map(name => number_of(rankings, name))
+}
+
+fn numbered(rankings: Rankings) -> List<List<Int>> {
+  rankings.map((_, ranking) => numbers_of(rankings, ranking))
+}
+
+fn pair_by_number(rankings: Rankings, pair: (Text, Text)) -> (Int, Int) {
+  (number_of(rankings, pair.0), number_of(rankings, pair.1))
+}
+
+fn partners_in(rankings: Rankings, pairs: [(Text, Text)]) -> Partners {
+  var partners: Partners = List.filled(rankings.size, none)
+  for pair in pairs {
+    (one, other) = pair_by_number(rankings, pair)
+    partners[one] = other
+    partners[other] = one
+  }
+
+  partners
+}
+
+fn choice_by_number(rankings: Rankings, invalid: InvalidChoice<Text>) -> InvalidChoice<Int> {
+  InvalidChoice {
+    member: number_of(rankings, invalid.member),
+    choice: number_of(rankings, invalid.choice),
+    mistake: invalid.mistake,
+  }
+}
+
+fn outcome_by_number(rankings: Rankings, outcome: named.Outcome<Text>) -> roommates.Outcome {
+  match outcome {
+    :stable(pairing) => :stable(partners_in(rankings, pairing.pairs))
+    :impossible(impasse) => :impossible(roommates.Impasse {
+      circles: impasse.circles.map(circle => numbers_of(rankings, circle)),
+      left_out: numbers_of(rankings, impasse.left_out),
+      fallback: partners_in(rankings, impasse.fallback.pairs),
+    })
+  }
+}
