@@ -1,68 +1,5 @@
 const four: List<List<Int>> = [[1, 2, 3], [2, 0, 3], [0, 1, 3], [0, 1]]
 
-test "a stable pairing is the room list" {
-  expect room_list([[1, 2], [0, 2], [0, 1]])
-    == RoomList { partners: [1, 0, none], circles: [], stepped_out: [], switches: [] }
-  expect room_list([]) == RoomList { partners: [], circles: [], stepped_out: [], switches: [] }
-}
-
-test "whoever has the cheapest offer steps out, though `pair_up` leaves out the last" {
-  expect room_list(four) == RoomList {
-    partners: [3, 2, 1, 0],
-    circles: [[0, 1, 2]],
-    stepped_out: [0],
-    switches: [(0, 2)],
-  }
-
-  expect pair_up(four)
-    == :impossible(Impasse { circles: [[0, 1, 2]], left_out: [2], fallback: [1, 0, none, none] })
-}
-
-test "an offer's cost counts choices who don't rank the member back" {
-  expect room_list([[1, 2, 4, 5, 3], [2, 0, 3], [0, 1], [0, 1], [], []]) == RoomList {
-    partners: [2, 3, 0, 1, none, none],
-    circles: [[0, 1, 2]],
-    stepped_out: [1],
-    switches: [(0, 1)],
-  }
-}
-
-test "a circle pairs off from just after the member who steps out" {
-  expect room_list([[1, 4], [2, 0], [3, 1, 5], [4, 2], [0, 3], [2]]) == RoomList {
-    partners: [1, 0, 5, 4, 3, 2],
-    circles: [[0, 1, 2, 3, 4]],
-    stepped_out: [2],
-    switches: [(1, 2)],
-  }
-}
-
-test "an offer can join two circles, and a tie goes to the earlier member" {
-  expect room_list([[1, 2, 5], [2, 0, 3], [0, 1], [4, 5, 1], [5, 3], [3, 4, 0]]) == RoomList {
-    partners: [5, 2, 1, 4, 3, 0],
-    circles: [[0, 1, 2], [3, 4, 5]],
-    stepped_out: [0, 5],
-    switches: [(0, 2), (4, 5)],
-  }
-}
-
-test "a circle takes one offer at most, and with none its last member stays alone" {
-  expect room_list([[1, 2, 3, 6], [2, 0, 6], [0, 1], [4, 5, 0], [5, 3], [3, 4], [0, 1]])
-    == RoomList {
-      partners: [6, 2, 1, 4, 3, none, 0],
-      circles: [[0, 1, 2], [3, 4, 5]],
-      stepped_out: [0, 5],
-      switches: [(0, 2), (4, 5)],
-    }
-}
-
-test "the room list refuses a mistake in the rankings" {
-  expect room_list([four[0] + [0]] + four[1..]) fails InvalidChoice {
-    member: 0,
-    choice: 0,
-    mistake: :themself,
-  }
-}
-
 const ring: List<List<Int>> = [[1, 2], [2, 0], [0, 1]]
 const stable_three: List<List<Int>> = [[1, 2], [0, 2], [0, 1]]
 
@@ -220,16 +157,6 @@ test "one more volunteer can leave more alone than the first did, but not than w
   expect room_list(rankings).partners == [2, 7, 0, 4, 3, none, none, 1]
   expect room_list_with_volunteers(rankings, [1]).partners == [1, 0, 6, 5, 7, 3, 2, 4]
   expect room_list_with_volunteers(rankings, [1, 5]).partners == [2, 7, 0, 4, 3, none, none, 1]
-}
-
-test "a room list needn't house the most people possible" {
-  rankings: List<List<Int>> = [[1, 2, 6], [2, 0, 7], [0, 1], [4, 5, 6], [5, 3], [3, 4], [0, 3], [1]]
-  expect room_list_with_volunteers(rankings, []) == RoomList {
-    partners: [6, 2, 1, 4, 3, none, 0, none],
-    circles: [[0, 1, 2], [3, 4, 5]],
-    stepped_out: [0, 5],
-    switches: [(0, 2), (4, 5)],
-  }
 }
 
 test "a volunteer doesn't change a stable pairing" {

@@ -1,7 +1,7 @@
 // Lets a worked case be written once, by name, and run both ways. Each function here answers or
 // fails as its namesake in named.stet does, once it has checked that the call by number agrees.
 
-import roommates { InvalidChoice, Partners }
+import roommates { InvalidChoice, InvalidVolunteer, Partners }
 import ../../named
 import ./groups { Rankings }
 
@@ -14,6 +14,48 @@ pub fn pair_up(rankings: Rankings) -> named.Outcome<Text> {
 
   expect roommates.pair_up(by_number) == outcome_by_number(rankings, outcome)
   outcome
+}
+
+// It also checks that an empty list of volunteers makes no difference.
+pub fn room_list(rankings: Rankings) -> named.RoomList<Text> {
+  by_number = numbered(rankings)
+  list = named.room_list(rankings) catch invalid {
+    expect roommates.room_list(by_number) fails choice_by_number(rankings, invalid)
+    fail invalid
+  }
+
+  expect roommates.room_list(by_number) == list_by_number(rankings, list)
+  expect room_list_with_volunteers(rankings, []) == list
+  list
+}
+
+pub fn room_list_with_volunteers(rankings: Rankings, volunteers: [Text]) -> named.RoomList<Text> {
+  by_number = numbered(rankings)
+  numbers = numbers_of(rankings, volunteers)
+  list = named.room_list_with_volunteers(rankings, volunteers) catch refusal {
+    match refusal {
+      InvalidChoice(invalid) => {
+        InvalidChoice { member, choice, mistake } = choice_by_number(rankings, invalid)
+        expect roommates.room_list_with_volunteers(by_number, numbers) fails InvalidChoice {
+          member,
+          choice,
+          mistake,
+        }
+      }
+      InvalidVolunteer(invalid) => {
+        (at, volunteer) = (invalid.at, number_of(rankings, invalid.volunteer))
+        expect roommates.room_list_with_volunteers(by_number, numbers) fails InvalidVolunteer {
+          at,
+          volunteer,
+        }
+      }
+    }
+
+    fail refusal
+  }
+
+  expect roommates.room_list_with_volunteers(by_number, numbers) == list_by_number(rankings, list)
+  list
 }
 
 // A stranger gets the lowest number that no member has.
@@ -60,5 +102,14 @@ fn outcome_by_number(rankings: Rankings, outcome: named.Outcome<Text>) -> roomma
       left_out: numbers_of(rankings, impasse.left_out),
       fallback: partners_in(rankings, impasse.fallback.pairs),
     })
+  }
+}
+
+fn list_by_number(rankings: Rankings, list: named.RoomList<Text>) -> roommates.RoomList {
+  roommates.RoomList {
+    partners: partners_in(rankings, list.pairs),
+    circles: list.circles.map(circle => numbers_of(rankings, circle)),
+    stepped_out: numbers_of(rankings, list.stepped_out),
+    switches: list.switches.map(two => pair_by_number(rankings, two)),
   }
 }

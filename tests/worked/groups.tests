@@ -1,6 +1,8 @@
 // The groups that several worked cases share. An *outsider* is unpaired in the fallback, and has an
 // offer from a circle.
 
+import roommates { Mistake }
+
 pub type Rankings = Map<Text, List<Text>>
 
 // Reads lines such as "Ann Bo Cy", which says that Ann would like Bo best, and then Cy.
@@ -33,3 +35,9 @@ pub const circles_with_an_outsider_each = group([
   "Ann Bo Cy Gus", "Bo Cy Ann Di", "Cy Ann Bo", "Di Ed Flo Bo Hal", "Ed Flo Di", "Flo Di Ed",
   "Gus Ann", "Hal Ann Di",
 ])
+
+// A test that calls this runs once for each kind of mistake that Ann could add to their ranking.
+pub fn each_bad_choice() -> (Text, Mistake) {
+  choices: [(Text, Mistake); 3] = [("Ann", :themself), ("Bo", :repeated), ("Zed", :not_a_member)]
+  choices[each(0..3)]
+}
