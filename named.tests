@@ -1,7 +1,10 @@
+// What only the calls by name have to get right: the keys' order and types, and withdrawals. The
+// cases that hold by number too are in tests/worked/.
+
 import random
 import ./tests/worked/groups { group, lone_circle }
 
-test "pairs come in the order of the members" {
+test "pairs come in the order of the keys, and not of the alphabet" {
   expect pair_up(group(["Di Ann Bo", "Cy Bo", "Eve Ann", "Bo Di Cy", "Ann Di Eve"]))
     == :stable(Pairing { pairs: [("Di", "Ann"), ("Cy", "Bo")], unpaired: ["Eve"] })
 }
@@ -38,60 +41,17 @@ test "any rankings at all get an answer, unless one of them has a mistake" (
   expect mistakes.is_empty()
 }
 
-fn four() -> Map<Text, List<Text>> {
-  group(["Ann Bo Cy Di", "Bo Cy Ann Di", "Cy Ann Bo Di", "Di Ann Bo"])
-}
-
-test "the check puts the pairs in order, and lists the switches" {
-  expect check_pairs(four(), [("Di", "Bo"), ("Cy", "Ann")])
-    == CheckedList { pairs: [("Ann", "Cy"), ("Bo", "Di")], alone: [], switches: [("Ann", "Bo")] }
-  expect check_pairs(four(), [("Di", "Bo")]) == CheckedList {
-    pairs: [("Bo", "Di")],
-    alone: ["Ann", "Cy"],
-    switches: [("Ann", "Bo"), ("Ann", "Cy"), ("Ann", "Di"), ("Bo", "Cy")],
-  }
-}
-
-// In each of these, it's the last pair that's at fault.
-const bad_lists: List<(List<(Text, Text)>, roommates.PairMistake)> = [
-  ([("Ann", "Zed")], :not_a_member),
-  ([("Ann", "Bo"), ("Yan", "Zed")], :not_a_member),
-  ([("Bo", "Bo")], :themself),
-  ([("Ann", "Bo"), ("Bo", "Ann")], :in_two_pairs),
-  ([("Cy", "Di")], :not_accepted),
-]
-
-test "the check says which pair is at fault, and why" {
-  (pairs, mistake) = bad_lists[each(0..bad_lists.size)]
-  at = pairs.size - 1
-  pair = pairs[at]
-  expect check_pairs(four(), pairs) fails InvalidPair { at, pair, mistake }
-}
-
-test "a mistake in the rankings comes before one in the pairs, and stops a room list too" {
-  (pairs, _) = bad_lists[each(0..bad_lists.size)]
-  mistakes: [(Text, roommates.Mistake); 3] = [
-    ("Ann", :themself),
-    ("Bo", :repeated),
-    ("Zed", :not_a_member),
-  ]
-  (choice, mistake) = mistakes[each(0..3)]
-  var rankings = four()
-  rankings["Ann"].push(choice)
-  expect check_pairs(rankings, pairs) fails InvalidChoice { member: "Ann", choice, mistake }
-  expect room_list(rankings) fails InvalidChoice { member: "Ann", choice, mistake }
-}
-
 // This is README.md's way to withdraw a member. Keep the two the same.
 fn withdraw(edit rankings: Map<Text, List<Text>>, leaver: Text) {
   rankings.retain((member, _) => member != leaver)
   for _, edit ranking in rankings { ranking.retain(choice => choice != leaver) }
 }
 
-fn with_zoe() -> Map<Text, List<Text>> { group(["Zoe", "Ann Bo Cy", "Bo Cy Ann", "Cy Ann Bo"]) }
+// Zoe comes first in the group, and has nothing to do with the circle.
+const bystander_and_circle = group(["Zoe", "Ann Bo Cy", "Bo Cy Ann", "Cy Ann Bo"])
 
 test "withdrawing someone unrelated leaves the same member alone" {
-  var rankings = with_zoe()
+  var rankings = copy bystander_and_circle
   expect room_list(rankings).alone == ["Zoe", "Cy"]
   withdraw(edit rankings, "Zoe")
   list = room_list(rankings)
@@ -99,14 +59,14 @@ test "withdrawing someone unrelated leaves the same member alone" {
 }
 
 test "withdrawing someone who was ranked leaves no mistake" {
-  var rankings = with_zoe()
+  var rankings = copy bystander_and_circle
   withdraw(edit rankings, "Bo")
   list = room_list(rankings)
   expect list.pairs == [("Ann", "Cy")] and list.alone == ["Zoe"]
 }
 
 test "`swap_remove` reorders the group, which changes who is alone" {
-  var rankings = with_zoe()
+  var rankings = copy bystander_and_circle
   _ = rankings.swap_remove("Zoe")
   expect rankings == lone_circle
   expect room_list(rankings).alone == ["Bo"] and room_list(lone_circle).alone == ["Cy"]

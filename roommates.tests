@@ -1,11 +1,17 @@
-const four: List<List<Int>> = [[1, 2, 3], [2, 0, 3], [0, 1, 3], [0, 1]]
+// What only the calls by number have to get right, and the failures' own types and messages. The
+// cases that hold by name too are in tests/worked/.
 
-const ring: List<List<Int>> = [[1, 2], [2, 0], [0, 1]]
-const stable_three: List<List<Int>> = [[1, 2], [0, 2], [0, 1]]
+const lone_circle: List<List<Int>> = [[1, 2], [2, 0], [0, 1]]
+const pair_and_single: List<List<Int>> = [[1, 2], [0, 2], [0, 1]]
+const circle_and_outsider: List<List<Int>> = [[1, 2, 3], [2, 0, 3], [0, 1, 3], [0, 1]]
 
-test "a volunteer who's a stranger is refused, after any mistake in the rankings" {
-  rankings = each(ring, stable_three)
-  volunteer = each(-1, 3, Int.min_value(), Int.max_value())
+fn each_out_of_range(rankings: [List<Int>]) -> Int {
+  each(-1, rankings.size, Int.min_value(), Int.max_value())
+}
+
+test "a volunteer whose number is out of range is refused, after any mistake in the rankings" {
+  var rankings = each(lone_circle, pair_and_single)
+  volunteer = each_out_of_range(rankings)
   expect room_list_with_volunteers(rankings, [volunteer]) fails InvalidVolunteer {
     at: 0,
     volunteer,
@@ -16,62 +22,32 @@ test "a volunteer who's a stranger is refused, after any mistake in the rankings
     volunteer,
   }
 
-  expect room_list_with_volunteers([rankings[0] + [0]] + rankings[1..], [
-    1,
-    volunteer,
-  ]) fails InvalidChoice { member: 0, choice: 0, mistake: :themself }
+  rankings[0].push(0)
+  expect room_list_with_volunteers(rankings, [1, volunteer]) fails InvalidChoice {
+    member: 0,
+    choice: 0,
+    mistake: :themself,
+  }
 }
 
-test "a refused volunteer is named" {
-  expect "{InvalidVolunteer { at: 0, volunteer: 7 }}"
-    == "7 can't volunteer, since they aren't in the group"
+test "a pair with a number that's out of range is refused" {
+  stranger = each_out_of_range(circle_and_outsider)
+  expect check_pairs(circle_and_outsider, [(0, stranger)]) fails InvalidPair {
+    at: 0,
+    pair: (0, stranger),
+    mistake: :not_a_member,
+  }
 }
 
-test "a caller without volunteers still has only one type of failure to catch" {
+test "a caller without volunteers has only one type of failure to catch" {
   var mistakes = List<Mistake>()
   _ = room_list([[0]]) catch invalid { mistakes.push(invalid.mistake) }
   expect mistakes == [:themself]
 }
 
-test "the check keeps the pairs that it's given, and lists the switches" {
-  expect check_pairs(four, [(3, 1), (2, 0)])
-    == CheckedList { partners: [2, 3, 0, 1], switches: [(0, 1)] }
-  expect check_pairs(four, [(3, 1)])
-    == CheckedList { partners: [none, 3, none, 1], switches: [(0, 1), (0, 2), (0, 3), (1, 2)] }
-  expect check_pairs([], []) == CheckedList { partners: [], switches: [] }
-}
-
-test "the check says which pair is at fault, and why" {
-  stranger = each(-1, 4, Int.min_value(), Int.max_value())
-  expect check_pairs(four, [(0, stranger)]) fails InvalidPair {
-    at: 0,
-    pair: (0, stranger),
-    mistake: :not_a_member,
-  }
-
-  expect check_pairs(four, [(1, 1)]) fails InvalidPair { at: 0, pair: (1, 1), mistake: :themself }
-
-  expect check_pairs(four, [(0, 1), (1, 0)]) fails InvalidPair {
-    at: 1,
-    pair: (1, 0),
-    mistake: :in_two_pairs,
-  }
-
-  expect check_pairs(four, [(2, 3)]) fails InvalidPair {
-    at: 0,
-    pair: (2, 3),
-    mistake: :not_accepted,
-  }
-}
-
-test "a mistake in the rankings comes before one in the pairs" {
-  rankings = [four[0] + [0]] + four[1..]
-  lists: List<List<(Int, Int)>> = [[(0, 4)], [(1, 1)], [(0, 1), (1, 0)], [(2, 3)]]
-  expect check_pairs(rankings, lists[each(0..4)]) fails InvalidChoice {
-    member: 0,
-    choice: 0,
-    mistake: :themself,
-  }
+test "a refused volunteer is named" {
+  expect "{InvalidVolunteer { at: 0, volunteer: 7 }}"
+    == "7 can't volunteer, since they aren't in the group"
 }
 
 test "a mistake in the pairs names its pair" {

@@ -30,7 +30,9 @@ test "each choice knows the rank that it gives in return" {
   expect choices.map(row => row.map(choice => choice.rank_back)) == [[1, unranked], [0, 0], [0]]
 }
 
-test "and so it does whether the rankings are short, long or some of each" (seed: Int) {
+test "the rank in return is right whether the rankings are short, long or some of each" (
+  seed: Int,
+) {
   var rng = random.new(seed)
   everyone = List.filled_by(2 * short_size, member => member)
   rankings = everyone.map(member => {

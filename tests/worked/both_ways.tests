@@ -1,7 +1,7 @@
 // Lets a worked case be written once, by name, and run both ways. Each function here answers or
 // fails as its namesake in named.stet does, once it has checked that the call by number agrees.
 
-import roommates { InvalidChoice, InvalidVolunteer, Partners }
+import roommates { InvalidChoice, InvalidPair, InvalidVolunteer, Partners }
 import ../../named
 import ./groups { Rankings }
 
@@ -56,6 +56,36 @@ pub fn room_list_with_volunteers(rankings: Rankings, volunteers: [Text]) -> name
 
   expect roommates.room_list_with_volunteers(by_number, numbers) == list_by_number(rankings, list)
   list
+}
+
+pub fn check_pairs(rankings: Rankings, pairs: [(Text, Text)]) -> named.CheckedList<Text> {
+  by_number = numbered(rankings)
+  twos = pairs.map(pair => pair_by_number(rankings, pair))
+  checked = named.check_pairs(rankings, pairs) catch refusal {
+    match refusal {
+      InvalidChoice(invalid) => {
+        InvalidChoice { member, choice, mistake } = choice_by_number(rankings, invalid)
+        expect roommates.check_pairs(by_number, twos) fails InvalidChoice {
+          member,
+          choice,
+          mistake,
+        }
+      }
+      InvalidPair(invalid) => {
+        (at, pair, mistake) = (invalid.at, pair_by_number(rankings, invalid.pair), invalid.mistake)
+        expect roommates.check_pairs(by_number, twos) fails InvalidPair { at, pair, mistake }
+      }
+    }
+
+    fail refusal
+  }
+
+  expect roommates.check_pairs(by_number, twos) == roommates.CheckedList {
+    partners: partners_in(rankings, checked.pairs),
+    switches: checked.switches.map(two => pair_by_number(rankings, two)),
+  }
+
+  checked
 }
 
 // A stranger gets the lowest number that no member has.
