@@ -1,5 +1,5 @@
-// What only the calls by name have to get right: the keys' order and types, and withdrawals. The
-// cases that hold by number too are in tests/worked/.
+// What only the calls by name have to get right: the keys' order and types, strangers and
+// withdrawals. The cases that hold by number too are in tests/worked/.
 
 import random
 import ./tests/worked/groups { group, lone_circle }
@@ -7,6 +7,16 @@ import ./tests/worked/groups { group, lone_circle }
 test "pairs come in the order of the keys, and not of the alphabet" {
   expect pair_up(group(["Di Ann Bo", "Cy Bo", "Eve Ann", "Bo Di Cy", "Ann Di Eve"]))
     == :stable(Pairing { pairs: [("Di", "Ann"), ("Cy", "Bo")], unpaired: ["Eve"] })
+}
+
+fn refusal_of(rankings: Map<Text, List<Text>>) -> Text? {
+  _ = pair_up(rankings) catch invalid { return "{invalid}" }
+  none
+}
+
+test "by name, a stranger is reported before any other mistake in the rankings" {
+  expect refusal_of(group(["Ann Bo Bo", "Bo Bo", "Cy bo"])) == "Cy ranks bo, who isn't in the group"
+  expect refusal_of(group(["Ann Bo Bo", "Bo Bo", "Cy Bo"])) == "Ann ranks Bo more than once"
 }
 
 // With so few names, strangers and repeats are common.

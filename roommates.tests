@@ -39,6 +39,12 @@ test "a pair with a number that's out of range is refused" {
   }
 }
 
+test "by number, the first mistake in the rankings is reported, even before a stranger" {
+  invalid = InvalidChoice { member: 0, choice: 1, mistake: :repeated }
+  expect pair_up([[1, 1], [1], [3]]) fails invalid
+  expect "{invalid}" == "0 ranks 1 more than once"
+}
+
 test "a caller without volunteers has only one type of failure to catch" {
   var mistakes = List<Mistake>()
   _ = room_list([[0]]) catch invalid { mistakes.push(invalid.mistake) }

@@ -20,6 +20,7 @@ test "the check keeps the pairs, puts them in order, and lists the switches" {
 // In each of these, it's the last pair that's at fault.
 const bad_lists: List<(List<(Text, Text)>, PairMistake)> = [
   ([("Ann", "Zed")], :not_a_member),
+  ([("Zed", "Zed")], :not_a_member),
   ([("Ann", "Bo"), ("Yan", "Zed")], :not_a_member),
   ([("Bo", "Bo")], :themself),
   ([("Ann", "Bo"), ("Bo", "Ann")], :in_two_pairs),
@@ -31,6 +32,15 @@ test "the check says which pair is at fault, and why" {
   at = pairs.size - 1
   pair = pairs[at]
   expect check_pairs(circle_and_outsider, pairs) fails InvalidPair { at, pair, mistake }
+}
+
+test "of several pairs at fault, the check reports the first" {
+  // Cy and Di don't accept each other either.
+  pairs: List<(Text, Text)> = [("Ann", "Cy"), ("Cy", "Di"), ("Bo", "Zed")]
+  (at, pair, mistake) = (1, pairs[1], PairMistake.in_two_pairs)
+  expect check_pairs(circle_and_outsider, pairs) fails InvalidPair { at, pair, mistake }
+  expect "{InvalidPair { at, pair, mistake }}"
+    == "Cy can't be paired with Di, since one of them is already in a pair"
 }
 
 test "a mistake in the rankings comes before one in the pairs" {

@@ -1,8 +1,8 @@
 // Worked cases of `pair_up`. Each runs by name and by number.
 
 import roommates { InvalidChoice }
-import ../../named { Impasse, Pairing }
-import ./both_ways { pair_up }
+import ../../named { Impasse, Pairing, RoomList }
+import ./both_ways { pair_up, room_list, room_list_with_volunteers }
 import ./groups { group, pair_and_single }
 
 test "an empty group, and a group of one, are stable" {
@@ -30,6 +30,15 @@ test "an odd number of members can be stable, with one of them alone" {
 test "members who don't both accept each other stay alone" {
   expect pair_up(group(["Ann Bo", "Bo Cy", "Cy Ann"]))
     == :stable(Pairing { pairs: [], unpaired: ["Ann", "Bo", "Cy"] })
+}
+
+test "of two stable pairings, every call gives the same one" {
+  rankings = group(["Ann Bo Di", "Bo Cy Ann", "Cy Di Bo", "Di Ann Cy"])
+  pairs: List<(Text, Text)> = [("Ann", "Di"), ("Bo", "Cy")]
+  expect pair_up(rankings) == :stable(Pairing { pairs, unpaired: [] })
+  expect room_list(rankings)
+    == RoomList { pairs, alone: [], circles: [], stepped_out: [], switches: [] }
+  expect room_list_with_volunteers(rankings, ["Ann"]) == room_list(rankings)
 }
 
 test "Gale and Shapley's four have no stable pairing, so one is left out and another is unpaired" {

@@ -45,6 +45,33 @@ test "an offer's cost counts choices who don't rank the member back" {
   }
 }
 
+test "an offer's cost is exact far down a long ranking" {
+  others: List<Text> = List.filled_by(14, at => "P{at + 1}")
+  var rankings = group(["Ann Bo Cy", "Bo Cy Ann Di", "Cy Ann Bo", "Di Ann"])
+  for other in others { rankings[other] = [] }
+  rankings["Ann"] += others + ["Di"]
+  rankings["Di"] += others[..12] + ["Bo"]
+
+  // Di's offer with Ann costs 18, and the one with Bo costs 17.
+  expect room_list(rankings) == RoomList {
+    pairs: [("Ann", "Cy"), ("Bo", "Di")],
+    alone: others,
+    circles: [["Ann", "Bo", "Cy"]],
+    stepped_out: ["Bo"],
+    switches: [("Ann", "Bo")],
+  }
+
+  // With one more choice just before Bo, both cost 18.
+  rankings["Di"].insert(13, "P13")
+  expect room_list(rankings) == RoomList {
+    pairs: [("Ann", "Di"), ("Bo", "Cy")],
+    alone: others,
+    circles: [["Ann", "Bo", "Cy"]],
+    stepped_out: ["Ann"],
+    switches: [("Ann", "Cy")],
+  }
+}
+
 test "a circle pairs off from just after the member who steps out" {
   rankings = group(["Ann Bo Ed", "Bo Cy Ann", "Cy Di Bo Flo", "Di Ed Cy", "Ed Ann Di", "Flo Cy"])
   expect room_list(rankings) == RoomList {
@@ -66,6 +93,25 @@ test "an offer can join two circles, and a tie goes to the earlier member" {
     circles: [["Ann", "Bo", "Cy"], ["Di", "Ed", "Flo"]],
     stepped_out: ["Ann", "Flo"],
     switches: [("Ann", "Cy"), ("Ed", "Flo")],
+  }
+}
+
+test "a tie between one member's offers goes to whoever is earlier in the group" {
+  circle: List<Str> = ["Ann Bo Cy Ed Di", "Bo Cy Ann", "Cy Ann Bo"]
+  expect room_list(group(circle + ["Di Ann", "Ed Bo Ann"])) == RoomList {
+    pairs: [("Ann", "Di"), ("Bo", "Cy")],
+    alone: ["Ed"],
+    circles: [["Ann", "Bo", "Cy"]],
+    stepped_out: ["Ann"],
+    switches: [("Ann", "Cy"), ("Ann", "Ed")],
+  }
+
+  expect room_list(group(circle + ["Ed Bo Ann", "Di Ann"])) == RoomList {
+    pairs: [("Ann", "Ed"), ("Bo", "Cy")],
+    alone: ["Di"],
+    circles: [["Ann", "Bo", "Cy"]],
+    stepped_out: ["Ann"],
+    switches: [("Ann", "Cy")],
   }
 }
 

@@ -49,6 +49,26 @@ test "a circle pairs off from just after its volunteer" {
   }
 }
 
+test "volunteers who are paired outside the circles change nothing" {
+  rankings = group(["Ann Bo Cy Di", "Bo Cy Ann", "Cy Ann Bo", "Di Ed Ann", "Ed Di"])
+  expect room_list_with_volunteers(rankings, ["Di", "Ed"]) == RoomList {
+    pairs: [("Ann", "Bo"), ("Di", "Ed")],
+    alone: ["Cy"],
+    circles: [["Ann", "Bo", "Cy"]],
+    stepped_out: ["Cy"],
+    switches: [("Bo", "Cy")],
+  }
+
+  expect room_list_with_volunteers(rankings, ["Di", "Ed"]) == room_list(rankings)
+  expect room_list_with_volunteers(rankings, ["Di", "Ed", "Bo"]) == RoomList {
+    pairs: [("Ann", "Cy"), ("Di", "Ed")],
+    alone: ["Bo"],
+    circles: [["Ann", "Bo", "Cy"]],
+    stepped_out: ["Bo"],
+    switches: [("Ann", "Bo")],
+  }
+}
+
 test "an offer is taken if just one of its sides is in need" {
   expect room_list_with_volunteers(circle_and_outsider, [each("Cy", "Di")]) == RoomList {
     pairs: [("Ann", "Di"), ("Bo", "Cy")],
@@ -214,4 +234,16 @@ test "a volunteer who's a stranger is refused, after any mistake in the rankings
     choice: "Ann",
     mistake: :themself,
   }
+}
+
+test "the first stranger among the volunteers is refused, and a repeat takes up a position" {
+  volunteers: List<Text> = ["Bo", "Bo", "Yan", "Zed"]
+  (at, volunteer) = (2, volunteers[2])
+  expect room_list_with_volunteers(circle_and_outsider, volunteers) fails InvalidVolunteer {
+    at,
+    volunteer,
+  }
+
+  expect "{InvalidVolunteer { at, volunteer }}"
+    == "Yan can't volunteer, since they aren't in the group"
 }
