@@ -2,7 +2,13 @@
 // take an offer from outside it.
 //
 // A *party* can take one offer. It's either a whole circle, which goes by the number of its last
-// member, or one member who's unpaired in the fallback. Nobody else is in a party.
+// member, or one member who's unpaired in the fallback. Nobody else is in a party. If a party takes
+// no offer, its *single* stays alone. That's its first volunteer, or else the member whose number
+// it goes by. A party is *in need* if it has no volunteer.
+//
+// Offers are considered one at a time, so their order decides who is housed. There are two orders:
+// *by cost*, with the cheapest first, and *by need*, which puts parties in need before that.
+// `house_in_order` makes the list for one order, and `house` chooses between the two lists.
 
 part proofs/offers
 
@@ -21,8 +27,7 @@ pub data Housing { partners: Partners, stepped_out: List<Int> }
 // Two members of different parties who accept each other.
 data Offer { earlier: Int, later: Int, cost: Int }
 
-// When offers go by need, they're considered in these lots, in this order. A party is *in need* if
-// it has no volunteer.
+// When offers go by need, they're considered in these lots, in this order.
 type Lot = both_in_need | one_in_need | both_would_be_alone | dropped
 
 // The rules that a housing keeps, whoever has volunteered.
@@ -43,7 +48,7 @@ pub spec fn is_housing_of(rankings: [List<Int>], impasse: Impasse, housing: Hous
     }
 }
 
-// Offers go by need, unless going by cost alone leaves fewer alone who didn't volunteer.
+// Returns the list by need, unless the list by cost leaves fewer alone who didn't volunteer.
 pub fn house(
   rankings: [List<Int>],
   choices: [List<Choice>],
@@ -63,13 +68,13 @@ pub fn house(
   volunteer_of = first_volunteers(parties, volunteers)
   proof singles_are_found(rankings, impasse, parties, volunteers, volunteer_of)
   offers = cheapest_first(offers_among(rankings, choices, parties))
-  by_cost = house_in_turn(rankings, impasse, parties, volunteer_of, offers)
+  by_cost = house_in_order(rankings, impasse, parties, volunteer_of, offers)
 
-  // With no volunteers, every offer is in the first lot.
+  // With no volunteers every offer is in the first lot, so the two lists are the same.
   if volunteers.is_empty() { return by_cost }
 
   by_need =
-    house_in_turn(rankings, impasse, parties, volunteer_of, in_lots(offers, parties, volunteer_of))
+    house_in_order(rankings, impasse, parties, volunteer_of, in_lots(offers, parties, volunteer_of))
   spares_more = by_cost.unwilling_count(volunteers) < by_need.unwilling_count(volunteers)
   if spares_more { by_cost } else { by_need }
 }
@@ -84,8 +89,9 @@ fn Housing.unwilling_count(self, volunteers: [Int]) -> Int {
   everyone.count(member => @partners[member] is none and not willing.has(member))
 }
 
-// Considers these offers in the order given, and then has one member step out of each circle.
-fn house_in_turn(
+// Makes one list, and compares it with no other. It considers just these offers, in the order
+// given, and then has one member step out of each circle.
+fn house_in_order(
   rankings: [List<Int>],
   impasse: Impasse,
   parties: [Int?],
@@ -245,11 +251,16 @@ fn in_lots(take offers: List<Offer>, parties: [Int?], volunteer_of: [Int?]) -> L
 // With neither side in need an offer spares nobody, so it only counts if it's between its parties'
 // first volunteers: two who accept each other must never both be left alone.
 fn lot_of(offer: Offer, parties: [Int?], volunteer_of: [Int?]) -> Lot {
-  one = volunteer_of[parties[offer.earlier] else panic("an offer is between parties")]
-  other = volunteer_of[parties[offer.later] else panic("an offer is between parties")]
+  one = volunteer_of[party_of(offer.earlier, parties)]
+  other = volunteer_of[party_of(offer.later, parties)]
   if one is none and other is none { return :both_in_need }
   if one is none or other is none { return :one_in_need }
   if one == offer.earlier and other == offer.later { :both_would_be_alone } else { :dropped }
+}
+
+// Returns the party of one of an offer's two members.
+fn party_of(member: Int, parties: [Int?]) -> Int {
+  parties[member] else panic("an offer is between parties")
 }
 
 // Keeps the fallback's pairs outside the parties, and makes each offer a pair too, unless one of
@@ -290,8 +301,8 @@ fn take_offers(
       has_taken[parties[done.earlier] else 0] or has_taken[parties[done.later] else 0]
     }
 
-    one = parties[offer.earlier] else panic("an offer is between parties")
-    other = parties[offer.later] else panic("an offer is between parties")
+    one = party_of(offer.earlier, parties)
+    other = party_of(offer.later, parties)
     if has_taken[one] or has_taken[other] { continue }
     has_taken[one] = true
     has_taken[other] = true

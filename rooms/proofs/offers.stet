@@ -434,8 +434,8 @@ pub proof fn volunteers_leave_no_more_alone(
   singles_are_found(rankings, impasse, parties, [], nobody)
   offers = cheapest_first(offers_among(rankings, choices, parties))
   taken = take_offers(rankings, offers, parties, impasse.fallback)
-  by_cost = house_in_turn(rankings, impasse, parties, volunteer_of, offers).partners
-  usual = house_in_turn(rankings, impasse, parties, nobody, offers).partners
+  by_cost = house_in_order(rankings, impasse, parties, volunteer_of, offers).partners
+  usual = house_in_order(rankings, impasse, parties, nobody, offers).partners
   prove leaves_just_singles(parties, volunteer_of, taken, by_cost)
   prove leaves_just_singles(parties, nobody, taken, usual)
   prove every member, entry in by_cost {
