@@ -10,6 +10,7 @@ import ./irving/circles
 import ./irving/group
 import ./irving/proofs/impossible
 import ./irving/table
+import ./proofs/limits
 import ./rooms/edits
 import ./rooms/offers
 import ./rooms/switches

@@ -4,7 +4,7 @@ part of roommates
 
 // Volunteers only matter in an impasse, which is the same whoever they are.
 proof fn volunteers_leave_no_more_alone(rankings: [List<Int>]) {
-  require offers.can_be_passed(rankings, [])
+  require limits.can_be_passed(rankings, [])
   claim every volunteers: List<Int> {
     if room_list_with_volunteers(rankings, volunteers) returns list
         and room_list_with_volunteers(rankings, []) returns usual {

@@ -10,10 +10,11 @@
 // *by cost*, with the cheapest first, and *by need*, which puts parties in need before that.
 // `house_in_order` makes the list for one order, and `house` chooses between the two lists.
 
-part proofs/offers
+part proofs/lemmas, proofs/terms
 
 import ../irving/circles { pair_off }
 import ../irving/group { Choice, is_index_of, unranked }
+import ../proofs/limits { can_be_passed }
 import ../roommates { Impasse, Partners }
 import ../rules {
   accept_each_other, are_apart, are_in_group, are_neighbors, are_to_blame, count_unwilling,
