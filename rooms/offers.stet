@@ -103,7 +103,10 @@ fn house_in_order(
     and are_parties_of(parties, impasse.circles, impasse.fallback)
   proved require are_in_their_parties(volunteer_of, parties)
     and every circle in impasse.circles { circle.has(single_in(circle, volunteer_of)) }
-  proved require are_vital_offers(rankings, parties, volunteer_of, offers)
+  proved require are_offers(rankings, parties, offers, (one, other) => {
+    is_vital(parties, volunteer_of, one, other)
+  })
+
   claim is_housing_of(rankings, impasse, result)
   claim every circle in impasse.circles {
     leaves_only(circle, single_in(circle, volunteer_of), result.partners)
@@ -190,14 +193,14 @@ fn first_volunteers(parties: [Int?], volunteers: [Int]) -> List<Int?> {
 // Lists the offers in the order of their later members.
 fn offers_among(rankings: [List<Int>], choices: [List<Choice>], parties: [Int?]) -> List<Offer> {
   proved require is_index_of(choices, rankings) and parties.size == rankings.size
-  claim are_offers(rankings, parties, result, rankings.size)
+  claim are_offers(rankings, parties, result, (_, _) => true)
   claim never panics
 
   var offers = List<Offer>()
   for later, row in choices {
     own = parties[later] else continue
     for rank, choice in row {
-      invariant are_offers(rankings, parties, offers, later)
+      invariant are_offers(rankings, parties, offers, (_, done) => done < later)
       invariant every earlier in rankings[later][..rank] {
         if earlier < later and is_offer(rankings, parties, earlier, later) {
           has_offer(offers, earlier, later)
@@ -236,8 +239,9 @@ fn in_lots(take offers: List<Offer>, parties: [Int?], volunteer_of: [Int?]) -> L
 
   claim every offer in result { offers.has(offer) }
   claim every offer in offers {
-    if may_be_single(parties, volunteer_of, offer.earlier)
-        and may_be_single(parties, volunteer_of, offer.later) {
+    if is_in_need(parties, volunteer_of, offer.earlier)
+        or is_in_need(parties, volunteer_of, offer.later)
+        or is_vital(parties, volunteer_of, offer.earlier, offer.later) {
       result.has(offer)
     }
   }
@@ -283,7 +287,10 @@ fn take_offers(
   }
 
   claim takes_one_each(rankings, parties, fallback, result)
-  claim every offer in offers { is_settled(parties, result, offer.earlier, offer.later) }
+  claim every offer in offers {
+    is_either_served(parties, result, offer.earlier, offer.later)
+  }
+
   claim never panics
 
   var partners = List.filled_by(parties.size, member => {

@@ -148,9 +148,7 @@ proof fn just_singles_are_alone(
   }
 
   prove every member, entry in housing.partners {
-    if entry is none {
-      parties[member] is some(party) and member == (volunteer_of[party] else party)
-    }
+    if entry is none { is_single(parties, volunteer_of, member) }
   }
 }
 

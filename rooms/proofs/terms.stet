@@ -59,18 +59,26 @@ spec fn are_in_their_parties(volunteer_of: [Int?], parties: [Int?]) -> Bool {
   }
 }
 
-// Who stays alone if this circle takes no offer.
-spec fn single_in(circle: [Int], volunteer_of: [Int?]) -> Int {
-  last = circle.last() else return -1
-  if 0 <= last < volunteer_of.size { volunteer_of[last] else last } else { last }
+// Who stays alone if this party takes no offer. The other terms about singles all rest on this one.
+spec fn single_for(party: Int, volunteer_of: [Int?]) -> Int {
+  if 0 <= party < volunteer_of.size { volunteer_of[party] else party } else { party }
 }
 
-// This member is in a party, and is its first volunteer if it has one.
-spec fn may_be_single(parties: [Int?], volunteer_of: [Int?], member: Int) -> Bool {
+spec fn single_in(circle: [Int], volunteer_of: [Int?]) -> Int {
+  single_for(circle.last() else -1, volunteer_of)
+}
+
+spec fn is_single(parties: [Int?], volunteer_of: [Int?], member: Int) -> Bool {
+  0 <= member < parties.size
+    and parties[member] is some(party)
+    and member == single_for(party, volunteer_of)
+}
+
+spec fn is_in_need(parties: [Int?], volunteer_of: [Int?], member: Int) -> Bool {
   0 <= member < parties.size
     and parties[member] is some(party)
     and 0 <= party < volunteer_of.size
-    and (volunteer_of[party] is none or volunteer_of[party] == member)
+    and volunteer_of[party] is none
 }
 
 spec fn is_offer(rankings: [List<Int>], parties: [Int?], one: Int, other: Int) -> Bool {
@@ -81,44 +89,26 @@ spec fn is_offer(rankings: [List<Int>], parties: [Int?], one: Int, other: Int) -
     and parties[one] != parties[other]
 }
 
-// A *vital* offer is one whose members could both end up alone if it weren't considered.
-spec fn is_vital(
-  rankings: [List<Int>],
-  parties: [Int?],
-  volunteer_of: [Int?],
-  one: Int,
-  other: Int,
-) -> Bool {
-  is_offer(rankings, parties, one, other)
-    and may_be_single(parties, volunteer_of, one)
-    and may_be_single(parties, volunteer_of, other)
+// An offer between these two is *vital*: they could both end up alone if it weren't considered.
+spec fn is_vital(parties: [Int?], volunteer_of: [Int?], one: Int, other: Int) -> Bool {
+  is_single(parties, volunteer_of, one) and is_single(parties, volunteer_of, other)
 }
 
 spec fn has_offer(offers: [Offer], earlier: Int, later: Int) -> Bool {
   any offer in offers { offer.earlier == earlier and offer.later == later }
 }
 
-// These are all real, and have every offer whose later member is below `done`.
-spec fn are_offers(rankings: [List<Int>], parties: [Int?], offers: [Offer], done: Int) -> Bool {
-  (every offer in offers { is_offer(rankings, parties, offer.earlier, offer.later) })
-    and every later in 0..done {
-      every earlier in 0..later {
-        if is_offer(rankings, parties, earlier, later) { has_offer(offers, earlier, later) }
-      }
-    }
-}
-
-// These are all real, and have every vital offer.
-spec fn are_vital_offers(
+// These offers are all real, and none is missing whose earlier and later members pass `is_needed`.
+spec fn are_offers(
   rankings: [List<Int>],
   parties: [Int?],
-  volunteer_of: [Int?],
   offers: [Offer],
+  is_needed: fn(Int, Int) -> Bool,
 ) -> Bool {
   (every offer in offers { is_offer(rankings, parties, offer.earlier, offer.later) })
     and every later in 0..rankings.size {
       every earlier in 0..later {
-        if is_vital(rankings, parties, volunteer_of, earlier, later) {
+        if is_offer(rankings, parties, earlier, later) and is_needed(earlier, later) {
           has_offer(offers, earlier, later)
         }
       }
@@ -155,7 +145,7 @@ spec fn takes_one_each(rankings: [List<Int>], parties: [Int?], was: [Int?], now:
 }
 
 // One of these members' parties has taken an offer.
-spec fn is_settled(parties: [Int?], partners: [Int?], one: Int, other: Int) -> Bool {
+spec fn is_either_served(parties: [Int?], partners: [Int?], one: Int, other: Int) -> Bool {
   0 <= one < parties.size
     and 0 <= other < parties.size
     and (is_served(parties, partners, parties[one]) or is_served(parties, partners, parties[other]))
@@ -170,8 +160,8 @@ spec fn leaves_no_offer(
 ) -> Bool {
   every one in 0..parties.size {
     every other in 0..parties.size {
-      if is_vital(rankings, parties, volunteer_of, one, other) {
-        is_settled(parties, partners, one, other)
+      if is_offer(rankings, parties, one, other) and is_vital(parties, volunteer_of, one, other) {
+        is_either_served(parties, partners, one, other)
       }
     }
   }
@@ -233,9 +223,8 @@ spec fn is_housed(
     and have_stepped_out(impasse.circles, housing.stepped_out, taken, housing.partners)
 }
 
-// Those who are alone are one from each party that took no offer: its first volunteer, if it has
-// one, and otherwise the member whose number it goes by. An offer between two of them would be
-// vital, which is why no two who accept each other are both alone.
+// Those who are alone are just the singles of the parties that took no offer. An offer between two
+// of them would be vital, which is why no two who accept each other are both alone.
 spec fn leaves_just_singles(
   parties: [Int?],
   volunteer_of: [Int?],
@@ -244,9 +233,7 @@ spec fn leaves_just_singles(
 ) -> Bool {
   partners.size == parties.size and every member, entry in partners {
     (entry is none)
-      == (parties[member] is some(party)
-        and 0 <= party < volunteer_of.size
-        and member == (volunteer_of[party] else party)
-        and not is_served(parties, taken, party))
+      == (is_single(parties, volunteer_of, member)
+        and not is_served(parties, taken, parties[member]))
   }
 }
