@@ -9,10 +9,17 @@ pub const unranked: Size = 1 << 56
 // An entry in someone's ranking. `rank_back` is the rank that `member` gives them in return.
 pub data Choice { member: Size, rank_back: Size }
 
-// A ranking of up to this many choices is quicker to search than to list the mentions of.
+// A ranking of up to this many choices is *short*. It's quicker to search than to list the mentions
+// of.
 const short_size = 16
 
-// Says that `member` has put someone at `rank`.
+// How many turns ahead `prefetch_ahead` fetches a ranking's place, and then its choices. Each has
+// to arrive before it's read, so the first is twice the second. They're smaller than the table's
+// distances, since one turn here fetches up to `short_size` rankings.
+const far_ahead = 2 * near_ahead
+const near_ahead = 2
+
+// Says that `member`, whose ranking is long, has put someone at `rank`.
 data Mention { member: Size, rank: Size }
 
 // Fails with the first mistake in the rankings, if there is one.
@@ -43,67 +50,83 @@ pub fn check(rankings: [List<Int>]) fails InvalidChoice<Int> {
 }
 
 // Returns each member's choices, best first. The rankings have to have passed `check`.
+//
+// Searching a long ranking for each member in it would take quadratic time. So what the long ones
+// say of a member is noted when that member's turn comes, and only the short ones are searched.
 pub fn choices_of(rankings: [List<Int>]) -> List<List<Choice>> {
   proved require is_well_formed(rankings)
   claim is_index_of(result, rankings)
   claim never panics
 
-  mentions = mentions_of(rankings)
+  mentions = mentions_in_long_rankings(rankings)
 
-  // This holds the rank that each long ranking gives to the member whose turn it is. It's cleared
-  // by mention and not as a whole, so that a large group takes linear time.
-  var rank_from = List.filled(rankings.size, unranked)
+  // This holds the rank that each long ranking gives to the member whose turn it is.
+  var noted = List.filled(rankings.size, unranked)
   var choices = List<List<Choice>>()
   for member, ranking in rankings {
-    invariant choices.size == member and rank_from.size == rankings.size
+    invariant choices.size == member and noted.size == rankings.size
+    invariant every rank in noted { rank == unranked }
 
-    for at, mention in mentions[member] {
-      invariant every done in 0..at {
-        rank_from[mentions[member][done].member] == mentions[member][done].rank
-      }
-
-      rank_from[mention.member] = mention.rank
-    }
-
+    note(mentions[member], edit noted)
     prefetch_ahead(rankings, member)
     choices.push(ranking.map(other => {
-      var rank_back = rank_from[other]
-      if rank_back == unranked and rankings[other].size <= short_size {
-        rank_back = rankings[other].find(member) else unranked
-      }
-
-      Choice { member: other, rank_back }
+      Choice { member: other, rank_back: rank_given(rankings, noted, other, member) }
     }))
 
-    for at, mention in mentions[member] {
-      invariant every other, rank in rank_from {
-        rank == unranked
-          or any left in at..mentions[member].size { mentions[member][left].member == other }
-      }
-
-      rank_from[mention.member] = unranked
-    }
+    erase(mentions[member], edit noted)
   }
 
   choices
 }
 
-// Fetches the rankings that are about to be searched: first where they are, and then what they
-// hold.
+// Returns the rank that `ranker` gives `member`. It looks at the notes first, since a rank that's
+// there saves reading the ranking at all.
+fn rank_given(rankings: [List<Int>], noted: [Size], ranker: Int, member: Int) -> Size {
+  if noted[ranker] != unranked { return noted[ranker] }
+  if rankings[ranker].size > short_size { return unranked }
+  rankings[ranker].find(member) else unranked
+}
+
+fn note(mentions: [Mention], edit noted: [Size]) {
+  proved require every mention in mentions { mention.member < noted.size }
+  claim every ranker, rank in noted {
+    mentions.has(Mention { member: ranker, rank })
+      or (rank == (old noted)[ranker] and not is_among(mentions, ranker))
+  }
+
+  claim never panics
+
+  for mention in mentions { noted[mention.member] = mention.rank }
+}
+
+// It goes by mention and doesn't clear the whole list, so that a large group takes linear time.
+fn erase(mentions: [Mention], edit noted: [Size]) {
+  proved require every mention in mentions { mention.member < noted.size }
+  claim every ranker, rank in noted {
+    rank == if is_among(mentions, ranker) { unranked } else { (old noted)[ranker] }
+  }
+
+  claim never panics
+
+  for mention in mentions { noted[mention.member] = unranked }
+}
+
+// Fetches the rankings that are about to be searched. That takes two reads, since a ranking's
+// choices can't be fetched until its place in memory has been.
 fn prefetch_ahead(rankings: [List<Int>], member: Int) {
   proved require is_well_formed(rankings) and 0 <= member < rankings.size
   claim never panics
 
-  if member + 4 >= rankings.size { return }
-  for other in rankings[member + 4].first_items(short_size) { rankings.prefetch(other) }
-  for other in rankings[member + 2].first_items(short_size) {
+  if member + far_ahead >= rankings.size { return }
+  for other in rankings[member + far_ahead].first_items(short_size) { rankings.prefetch(other) }
+  for other in rankings[member + near_ahead].first_items(short_size) {
     rankings[other].prefetch(0)
     rankings[other].prefetch(rankings[other].size - 1)
   }
 }
 
-// Lists, for each member, the places where they are in long rankings.
-fn mentions_of(rankings: [List<Int>]) -> List<List<Mention>> {
+// Lists, for each member, where the long rankings have put them.
+fn mentions_in_long_rankings(rankings: [List<Int>]) -> List<List<Mention>> {
   proved require is_well_formed(rankings)
   claim result.size == rankings.size and are_real(result, rankings)
   claim every member, ranking in rankings {
@@ -124,6 +147,10 @@ fn mentions_of(rankings: [List<Int>]) -> List<List<Mention>> {
   }
 
   mentions
+}
+
+spec fn is_among(mentions: [Mention], ranker: Int) -> Bool {
+  any mention in mentions { mention.member == ranker }
 }
 
 spec fn are_real(mentions: [List<Mention>], rankings: [List<Int>]) -> Bool {
