@@ -152,7 +152,7 @@ fn Table.begin_searches(edit self, members: [Size]) {
   for at, member in members {
     invariant @has_only_searched(old self)
 
-    @prefetch_rankings(members.get(at + 16), members.get(at + 8))
+    @prefetch_rankings(members.get(at + far_ahead), members.get(at + near_ahead))
     @begin_search(member)
   }
 }

@@ -11,6 +11,12 @@ import ./proofs/partitions { chaser_of, is_stable_partition }
 import ./proofs/permutations
 import ../rules { is_well_formed, rank_in }
 
+// How many members ahead in a queue `prefetch_rankings` fetches a ranking's place, and then its
+// first choice. A fetch takes as long as several members' work, and the second needs the first's
+// answer, so each gets the same head start.
+const far_ahead = 2 * near_ahead
+const near_ahead = 8
+
 // Each marker is a rank in that member's own ranking.
 type Table {
   choices: List<List<Choice>>,
@@ -63,18 +69,21 @@ fn after_proposals(take choices: List<List<Choice>>) -> Table {
   claim never panics
   claim terminates
 
+  // Everyone starts at the top of their ranking, and holds no proposal.
   size = choices.size
-  top = List.filled(size, Size(0))
+  top_ranks = List.filled(size, Size(0))
   last: List<Size> = choices.map(ranking => ranking.size)
-  at_second = List.filled(size, Choice { member: 0, rank_back: unranked })
+
+  // There's nothing to copy yet, and no answer depends on a copy until it's been made.
+  placeholder = Choice { member: 0, rank_back: unranked }
   var table = Table {
     choices,
-    first: top,
-    second: top,
+    first: top_ranks,
+    second: top_ranks,
     last,
-    at_second,
-    at_last: top,
-    leads_to: top,
+    at_second: List.filled(size, placeholder),
+    at_last: List.filled(size, placeholder.member),
+    leads_to: List.filled(size, placeholder.member),
   }
 
   // The order of the proposals doesn't change the result. Someone who's displaced goes to the back,
@@ -84,7 +93,7 @@ fn after_proposals(take choices: List<List<Choice>>) -> Table {
     invariant table.choices == old choices and table.is_valid() and table.awaits(waiting.items())
     decreases table.last.sum() + waiting.size
 
-    table.prefetch_rankings(waiting.get(16), waiting.get(8))
+    table.prefetch_rankings(waiting.get(far_ahead), waiting.get(near_ahead))
     member = waiting.pop_front() else panic("someone is waiting")
     if table.propose(member) is some(displaced) { waiting.push_back(displaced) }
   }
