@@ -1,4 +1,8 @@
 // Pairs members who are known by a name, an id or any other key, in place of a number.
+//
+// A member's number is their position among the rankings' keys. Each call turns its arguments into
+// numbers with the `numbered_` functions, makes the same call of roommates.stet, and turns the
+// answer back with the `named_` functions.
 
 pub module
 
@@ -108,7 +112,7 @@ pub fn pair_up<Name: Key + Copy + Owned>(rankings: Map<Name, List<Name>>) -> Out
   }
 
   names = rankings.keys()
-  by_number = numbered(names, rankings)
+  by_number = numbered_rankings(names, rankings)
   proof well_formed_alike(rankings, names, by_number)
   outcome = roommates.pair_up(by_number) catch invalid {
     proof mistakes_alike(rankings, names, by_number, invalid)
@@ -117,15 +121,15 @@ pub fn pair_up<Name: Key + Copy + Owned>(rankings: Map<Name, List<Name>>) -> Out
 
   match outcome {
     :stable(partners) => {
-      found = pairing(names, partners, [])
+      found = named_pairing(names, partners, [])
       proof named_pairs_are_stable(rankings, names, by_number, found.pairs, partners, [], [])
       proof everyone_is_listed(rankings, names, by_number, found, partners, [], [])
       :stable(found)
     }
     :impossible(impasse) => {
-      circles = impasse.circles.map(circle => names_of(names, circle))
-      left_out = names_of(names, impasse.left_out)
-      fallback = pairing(names, impasse.fallback, impasse.left_out)
+      circles = named_circles(names, impasse.circles)
+      left_out = named_members(names, impasse.left_out)
+      fallback = named_pairing(names, impasse.fallback, impasse.left_out)
 
       // Each rule that holds of the numbers carries over to the names.
       proof named_pairs_are_stable(
@@ -297,8 +301,8 @@ pub fn room_list_with_volunteers<Name: Key + Copy + Owned>(
   }
 
   names = rankings.keys()
-  by_number = numbered(names, rankings)
-  numbers = numbers_of(rankings, volunteers)
+  by_number = numbered_rankings(names, rankings)
+  numbers = numbered_members(rankings, volunteers)
   proof well_formed_alike(rankings, names, by_number)
   proof in_group_alike(rankings, names, by_number, numbers, volunteers)
   list = roommates.room_list_with_volunteers(by_number, numbers) catch refusal {
@@ -313,9 +317,9 @@ pub fn room_list_with_volunteers<Name: Key + Copy + Owned>(
     }
   }
 
-  found = pairing(names, list.partners, [])
-  circles = list.circles.map(circle => names_of(names, circle))
-  stepped_out = names_of(names, list.stepped_out)
+  found = named_pairing(names, list.partners, [])
+  circles = named_circles(names, list.circles)
+  stepped_out = named_members(names, list.stepped_out)
   switches = named_twos(names, list.switches)
 
   // Each rule that holds of the numbers carries over to the names.
@@ -377,8 +381,8 @@ pub fn check_pairs<Name: Key + Copy + Owned>(
   }
 
   names = rankings.keys()
-  by_number = numbered(names, rankings)
-  twos = numbered_pairs(rankings, pairs)
+  by_number = numbered_rankings(names, rankings)
+  twos = numbered_twos(rankings, pairs)
   proof well_formed_alike(rankings, names, by_number)
   proof allowed_alike(rankings, names, by_number, twos, pairs)
   checked = roommates.check_pairs(by_number, twos) catch refusal {
@@ -394,7 +398,7 @@ pub fn check_pairs<Name: Key + Copy + Owned>(
     }
   }
 
-  found = pairing(names, checked.partners, [])
+  found = named_pairing(names, checked.partners, [])
   switches = named_twos(names, checked.switches)
 
   // Each rule that holds of the numbers carries over to the names.
@@ -408,8 +412,9 @@ pub fn check_pairs<Name: Key + Copy + Owned>(
   CheckedList { pairs: found.pairs, alone: found.unpaired, switches }
 }
 
-// Replaces each name with its position in `names`.
-fn numbered<Name: Key + Copy + Owned>(
+// Replaces each name with its position in `names`. That's a lookup for every choice, so it builds a
+// compact map of its own, which can be a third faster with Text names than asking the rankings.
+fn numbered_rankings<Name: Key + Copy + Owned>(
   names: [Name],
   rankings: Map<Name, List<Name>>,
 ) -> List<List<Int>> fails InvalidChoice<Name> {
@@ -434,36 +439,42 @@ fn numbered<Name: Key + Copy + Owned>(
   }))
 }
 
-// A stranger gets a number that no member has, to be refused after any mistake in the rankings.
-fn number_of<Name: Key + Copy + Owned>(rankings: Map<Name, List<Name>>, name: Name) -> Int {
-  claim stands_for(result, rankings.keys(), name)
+// A list of volunteers or pairs is short beside the rankings, so this just asks them, and the map
+// above needn't be kept. A stranger gets a number that no member has, to be refused after any
+// mistake in the rankings.
+fn numbered_member<Name: Key + Copy + Owned>(rankings: Map<Name, List<Name>>, name: Name) -> Int {
+  claim is_number_of(result, rankings.keys(), name)
 
   rankings.position(name) else -1
 }
 
-fn numbers_of<Name: Key + Copy + Owned>(
+fn numbered_members<Name: Key + Copy + Owned>(
   rankings: Map<Name, List<Name>>,
   listed: [Name],
 ) -> List<Int> {
   claim result.size == listed.size
-    and every at, number in result { stands_for(number, rankings.keys(), listed[at]) }
+    and every at, number in result { is_number_of(number, rankings.keys(), listed[at]) }
   claim never panics
 
-  listed.map(name => number_of(rankings, name))
+  listed.map(name => numbered_member(rankings, name))
 }
 
-fn numbered_pairs<Name: Key + Copy + Owned>(
+fn numbered_twos<Name: Key + Copy + Owned>(
   rankings: Map<Name, List<Name>>,
   pairs: [(Name, Name)],
 ) -> List<(Int, Int)> {
-  claim stand_for(result, rankings.keys(), pairs)
+  claim are_numbered_twos(result, rankings.keys(), pairs)
   claim never panics
 
-  pairs.map(pair => (number_of(rankings, pair.0), number_of(rankings, pair.1)))
+  pairs.map(pair => (numbered_member(rankings, pair.0), numbered_member(rankings, pair.1)))
 }
 
-fn names_of<Name: Copy + Owned>(names: [Name], members: [Int]) -> List<Name> {
+fn named_members<Name: Copy + Owned>(names: [Name], members: [Int]) -> List<Name> {
   members.map(member => names[member])
+}
+
+fn named_circles<Name: Copy + Owned>(names: [Name], circles: [List<Int>]) -> List<List<Name>> {
+  circles.map(circle => named_members(names, circle))
 }
 
 fn named_twos<Name: Copy + Owned>(names: [Name], twos: [(Int, Int)]) -> List<(Name, Name)> {
@@ -481,7 +492,7 @@ fn named_choice<Name: Copy + Owned>(
   }
 }
 
-fn pairing<Name: Key + Copy + Owned>(
+fn named_pairing<Name: Key + Copy + Owned>(
   names: [Name],
   partners: [Int?],
   left_out: [Int],

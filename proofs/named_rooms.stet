@@ -16,17 +16,17 @@ spec fn are_twos_of<Name: Key + Owned>(
 }
 
 // `number` is this member's, or is nobody's if the name is a stranger's.
-spec fn stands_for<Name: Key + Owned>(number: Int, names: [Name], name: Name) -> Bool {
+spec fn is_number_of<Name: Key + Owned>(number: Int, names: [Name], name: Name) -> Bool {
   if 0 <= number < names.size { names[number] == name } else { not names.has(name) }
 }
 
-spec fn stand_for<Name: Key + Owned>(
+spec fn are_numbered_twos<Name: Key + Owned>(
   twos: [(Int, Int)],
   names: [Name],
   pairs: [(Name, Name)],
 ) -> Bool {
   twos.size == pairs.size and every at, two in twos {
-    stands_for(two.0, names, pairs[at].0) and stands_for(two.1, names, pairs[at].1)
+    is_number_of(two.0, names, pairs[at].0) and is_number_of(two.1, names, pairs[at].1)
   }
 }
 
@@ -38,7 +38,7 @@ proof fn accepts_alike<Name: Key + Owned>(
   pair: (Name, Name),
 ) {
   require is_numbering(rankings, names, by_number)
-  require stands_for(two.0, names, pair.0) and stands_for(two.1, names, pair.1)
+  require is_number_of(two.0, names, pair.0) and is_number_of(two.1, names, pair.1)
   claim accept_each_other(rankings, pair.0, pair.1)
     == rules.accept_each_other(by_number, two.0, two.1)
 }
@@ -50,7 +50,7 @@ proof fn allowed_alike<Name: Key + Owned>(
   twos: [(Int, Int)],
   pairs: [(Name, Name)],
 ) {
-  require is_numbering(rankings, names, by_number) and stand_for(twos, names, pairs)
+  require is_numbering(rankings, names, by_number) and are_numbered_twos(twos, names, pairs)
   claim are_allowed(rankings, pairs) == rules.are_allowed(by_number, twos)
 }
 
@@ -130,7 +130,7 @@ proof fn named_partners_are_kept<Name: Key + Owned>(
   pairs: [(Name, Name)],
 ) {
   require are_mutual(partners) and has_pairs(found, names, partners)
-  require stand_for(twos, names, pairs) and rules.has_just(partners, twos)
+  require are_numbered_twos(twos, names, pairs) and rules.has_just(partners, twos)
   claim are_same_pairs(found, pairs)
 }
 
@@ -192,7 +192,7 @@ proof fn in_group_alike<Name: Key + Owned>(
   volunteers: [Name],
 ) {
   require is_numbering(rankings, names, by_number) and numbers.size == volunteers.size
-  require every at, number in numbers { stands_for(number, names, volunteers[at]) }
+  require every at, number in numbers { is_number_of(number, names, volunteers[at]) }
   claim are_in_group(rankings, volunteers) == rules.are_in_group(by_number, numbers)
 }
 
@@ -267,10 +267,10 @@ proof fn alone_alike<Name: Key + Copy + Owned>(
   volunteers: [Name],
 ) {
   claim if room_list_with_volunteers(rankings, volunteers) returns listed {
-    numbered(rankings.keys(), rankings) returns by_number
+    numbered_rankings(rankings.keys(), rankings) returns by_number
       and roommates.room_list_with_volunteers(
         by_number,
-        numbers_of(rankings, volunteers),
+        numbered_members(rankings, volunteers),
       ) returns list
       and listed.alone == alone_among(rankings.keys(), list.partners, rankings.size)
   }
@@ -288,9 +288,9 @@ proof fn volunteers_leave_no_more_alone<Name: Key + Copy + Owned>(rankings: Map<
     alone_alike(rankings, volunteers)
     alone_alike(rankings, [])
     names = rankings.keys()
-    numbers = numbers_of(rankings, volunteers)
-    prove numbers_of(rankings, []) == []
-    if numbered(names, rankings) returns by_number
+    numbers = numbered_members(rankings, volunteers)
+    prove numbered_members(rankings, []) == []
+    if numbered_rankings(names, rankings) returns by_number
         and roommates.room_list_with_volunteers(by_number, numbers) returns list
         and roommates.room_list(by_number) returns usual {
       unwilling_alike(names, list.partners, volunteers, numbers, names.size)
