@@ -6,7 +6,7 @@
 
 pub module
 
-part proofs/named, proofs/named_rooms
+part proofs/named, proofs/named_answers, proofs/named_rooms
 
 import ./named_rules {
   accept_each_other, are_allowed, are_in_group, are_in_order, are_same_pairs, are_sorted,
@@ -14,6 +14,7 @@ import ./named_rules {
   is_odd_circle, is_pairing, is_stable, is_stranger, is_switch, is_well_formed, keeps_outside_pairs,
   leaves_no_two_alone, leaves_only, lists_everyone_once, partner_in, spares_the_rest, times_listed,
 }
+import ./proofs/limits { can_be_passed }
 import ./roommates { InvalidChoice, InvalidPair, InvalidVolunteer, Partners }
 import ./rules { are_apart, one_before, rank_in, single_of, sure_of, would_switch }
 
@@ -122,38 +123,18 @@ pub fn pair_up<Name: Key + Copy + Owned>(rankings: Map<Name, List<Name>>) -> Out
   match outcome {
     :stable(partners) => {
       found = named_pairing(names, partners, [])
-      proof named_pairs_are_stable(rankings, names, by_number, found.pairs, partners, [], [])
-      proof everyone_is_listed(rankings, names, by_number, found, partners, [], [])
+      proof pairing_carries_over(rankings, names, by_number, found, partners, [], [])
       :stable(found)
     }
     :impossible(impasse) => {
-      circles = named_circles(names, impasse.circles)
-      left_out = named_members(names, impasse.left_out)
-      fallback = named_pairing(names, impasse.fallback, impasse.left_out)
-
-      // Each rule that holds of the numbers carries over to the names.
-      proof named_pairs_are_stable(
-        rankings, names, by_number, fallback.pairs, impasse.fallback, left_out, impasse.left_out,
-      )
-      prove impasse.left_out.all_distinct(member => member)
-      proof everyone_is_listed(
-        rankings, names, by_number, fallback, impasse.fallback, left_out, impasse.left_out,
-      )
-      proof named_circles_are_odd(rankings, names, by_number, circles, impasse.circles)
-      proof named_circles_are_in_order(names, circles, impasse.circles)
-      proof partners_are_found(fallback.pairs, names, impasse.fallback)
-      proof named_circles_are_to_blame(
-        rankings, names, by_number, circles, impasse.circles, fallback.pairs, impasse.fallback,
-      )
-      prove every pairs: List<(Name, Name)> {
-        every others: List<Name> {
-          if is_stable(rankings, pairs, others) { others.size >= left_out.size }
-        }
-      } by {
-        no_fewer_by_name(rankings, names, by_number, pairs, others, left_out.size)
+      found = Impasse {
+        circles: named_circles(names, impasse.circles),
+        left_out: named_members(names, impasse.left_out),
+        fallback: named_pairing(names, impasse.fallback, impasse.left_out),
       }
 
-      :impossible(Impasse { circles, left_out, fallback })
+      proof impasse_carries_over(rankings, names, by_number, found, impasse)
+      :impossible(found)
     }
   }
 }
@@ -317,33 +298,23 @@ pub fn room_list_with_volunteers<Name: Key + Copy + Owned>(
     }
   }
 
-  found = named_pairing(names, list.partners, [])
-  circles = named_circles(names, list.circles)
-  stepped_out = named_members(names, list.stepped_out)
-  switches = named_twos(names, list.switches)
+  pairing = named_pairing(names, list.partners, [])
+  found = RoomList {
+    pairs: pairing.pairs,
+    alone: pairing.unpaired,
+    circles: named_circles(names, list.circles),
+    stepped_out: named_members(names, list.stepped_out),
+    switches: named_twos(names, list.switches),
+  }
 
-  // Each rule that holds of the numbers carries over to the names.
-  proof named_pairs_are_whole(rankings, names, by_number, found, list.partners)
-  proof named_switches_are_exact(
-    rankings, names, by_number, found.pairs, list.partners, switches, list.switches,
-  )
-  proof named_twos_are_sorted(names, switches, list.switches)
-  proof no_two_names_are_alone(rankings, names, by_number, found.pairs, list.partners)
-  proof named_circles_are_odd(rankings, names, by_number, circles, list.circles)
-  proof names_step_out(names, circles, list.circles, stepped_out, list.stepped_out)
-  proof named_switches_include(names, switches, list.switches, stepped_out, list.stepped_out)
-  proof named_singles_are_alone(
-    names, circles, list.circles, volunteers, numbers, found.pairs, list.partners,
-  )
+  proof room_list_carries_over(rankings, names, by_number, volunteers, numbers, found, list)
   proof if roommates.pair_up(by_number) returns outcome and outcome is :impossible(impasse) {
     named_outside_pairs_are_kept(
-      names, circles, list.circles, impasse.fallback, found.pairs, list.partners,
+      names, found.circles, list.circles, impasse.fallback, found.pairs, list.partners,
     )
   }
 
-  proof if circles.size > 0 { none_is_stable_by_name(rankings, names, by_number) }
-
-  RoomList { pairs: found.pairs, alone: found.unpaired, circles, stepped_out, switches }
+  found
 }
 
 // Checks a list of pairs that was made or edited by hand, and says who would then ask to move. The
