@@ -68,6 +68,16 @@ pub fn choices_of(rankings: [List<Int>]) -> List<List<Choice>> {
     invariant every rank in noted { rank == unranked }
 
     note(mentions[member], edit noted)
+
+    // Without this step the search is long, and an importer has to make it afresh.
+    prove every ranker, rank in noted {
+      if rank == unranked {
+        rankings[ranker].size <= short_size or not rankings[ranker].has(member)
+      } else {
+        rank < rankings[ranker].size and rankings[ranker][rank] == member
+      }
+    }
+
     prefetch_ahead(rankings, member)
     choices.push(ranking.map(other => {
       Choice { member: other, rank_back: rank_given(rankings, noted, other, member) }
