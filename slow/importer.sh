@@ -16,21 +16,7 @@ stet add "$package" local/roommates > /dev/null
 # lists the module's own types that they name.
 restated() {
   echo "import local/roommates/$1 { $2 }"
-  awk -v module="$1" '
-    /^import / { is_copied = $2 !~ /^\.\/.*\//; sub(/\.\//, "local/roommates/") }
-    /^pub fn / { is_copied = in_function = 1; name = $3; sub(/[<(].*/, "", name) }
-    /^$/ && !in_function { is_copied = 0 }
-    in_function && /^  [a-z]/ && $1 != "claim" && $1 !~ /:$/ {
-      arguments = name == "check_pairs" ? "rankings, pairs" : "rankings"
-      if (name == "room_list_with_volunteers") arguments = "rankings, volunteers"
-      printf "  %s.%s(%s)\n}\n", module, name, arguments
-      is_copied = in_function = 0
-    }
-    is_copied && / returns / { sub(/[a-z_]+\(rankings/, module ".&") }
-    is_copied { print }
-    is_copied && $1 == "claim" { claims++ }
-    END { exit claims == 0 }
-  ' "$package/$1.stet"
+  awk -v module="$1" -f "$package/slow/restate.awk" "$package/$1.stet"
 }
 
 restated roommates \
@@ -41,11 +27,10 @@ restated named 'CheckedList, Outcome, Pairing, RoomList' > src/by_name.stet
 cat > src/main.stet <<'STET'
 import ./by_name
 import ./by_number
-import local/roommates
 import local/roommates/named
 import local/roommates/named_rules
-import local/roommates/rules
 
+// Unlike the restated calls, this one handles a failure and takes the answer apart.
 pub fn rooms(rankings: Map<Text, List<Text>>) -> named.Pairing<Text>? {
   claim if result is some(found) {
     named_rules.is_stable(rankings, found.pairs, [])
@@ -60,25 +45,6 @@ pub fn rooms(rankings: Map<Text, List<Text>>) -> named.Pairing<Text>? {
   found
 }
 
-pub fn desks(rankings: [List<Int>]) -> roommates.Outcome {
-  claim if fails invalid { rules.has_mistake(rankings, invalid) }
-
-  roommates.pair_up(rankings)
-}
-
-pub fn rooms_by_full_name(
-  rankings: Map<List<Text>, List<List<Text>>>,
-  volunteers: [List<Text>],
-) -> named.RoomList<List<Text>> {
-  claim if succeeds {
-    every circle in result.circles {
-      named_rules.leaves_only(circle, rules.single_of(circle, volunteers), result.pairs)
-    }
-  }
-
-  named.room_list_with_volunteers(rankings, volunteers)
-}
-
 type Guest = student(Int) | visitor(Text)
 
 // Each of the restated claims is proved again for each kind of name that this is given.
@@ -91,7 +57,6 @@ fn call_each<Name: Key + Copy + Owned>(rankings: Map<Name, List<Name>>) {
 
 fn main() {
   _ = rooms(Map())
-  _ = rooms_by_full_name(Map(), []) catch _ {}
   _ = by_number.pair_up([]) catch _ {}
   _ = by_number.room_list([]) catch _ {}
   _ = by_number.room_list_with_volunteers([], []) catch _ {}
