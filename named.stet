@@ -285,6 +285,8 @@ pub fn room_list_with_volunteers<Name: Key + Copy + Owned>(
   by_number = numbered_rankings(names, rankings)
   numbers = numbered_members(rankings, volunteers)
   proof well_formed_alike(rankings, names, by_number)
+
+  // A volunteer is refused by number just if they're a stranger by name.
   proof in_group_alike(rankings, names, by_number, numbers, volunteers)
   list = roommates.room_list_with_volunteers(by_number, numbers) catch refusal {
     match refusal {

@@ -383,6 +383,8 @@ proof fn partners_accept_by_number<Name: Key + Owned>(
     }
   } by {
     partner = entry else member
+
+    // They're one of the pairs, either way round.
     prove pairs.has((names[member], names[partner])) or pairs.has((names[partner], names[member]))
 
     // Any pair accept each other.

@@ -62,6 +62,7 @@ proof fn impasse_carries_over<Name: Key + Owned>(
     no_fewer_by_name(rankings, names, by_number, pairs, others, found.left_out.size)
   }
 
+  // Nobody is left out twice, since the circles are apart.
   prove impasse.left_out.all_distinct(member => member)
 
   pairing_carries_over(
@@ -118,6 +119,8 @@ proof fn room_list_carries_over<Name: Key + Owned>(
   named_switches_are_exact(
     rankings, names, by_number, found.pairs, list.partners, found.switches, list.switches,
   )
+
+  // The switches keep their order, since the numbers follow the keys.
   named_twos_are_sorted(names, found.switches, list.switches)
   named_switches_include(names, found.switches, list.switches, found.stepped_out, list.stepped_out)
   named_circles_are_odd(rankings, names, by_number, found.circles, list.circles)
