@@ -254,7 +254,7 @@ You can rely on these too, but they've been tried on many groups and not proved 
 
 - **A room list follows the steps above.** That includes the costs, the ties, the lots and the choice between the two lists, and so who steps out. It's compared with a slow, plain version of those steps, for every group of four and for random larger ones.
 - **Names and numbers get the same answers,** from every call.
-- **Time grows in proportion to the input,** which is the members, choices, pairs and volunteers given. In `pair_up`, 3,000 numbered members who all rank one another take under a second, as do 500,000 who rank about eight each. With short Text names, each takes under two. A room list, with or without volunteers, or a check may take twice those limits. That covers groups who choose at random, groups who choose their neighbors, however they're numbered, and some that are built to be slow. The figures are for an optimized build, and a slower machine needs longer: 500,000 neighbors who are numbered at random took about half a second on the machine that set the limits, and just over a second on another.
+- **Time grows in proportion to the input,** which is the members, choices, pairs and volunteers given. In `pair_up`, 3,000 numbered members who all rank one another take under a second, as do 500,000 who rank about eight each. With short Text names, each takes under two. A room list, with or without volunteers, or a check may take twice those limits. That covers groups who choose at random, groups who choose their neighbors, however they're numbered, and some that are built to be slow. The figures are for an optimized build, and a slower machine needs longer: 500,000 neighbors who are numbered at random took about half a second on the machine that set the limits, and up to one and a half on another.
 - **Memory grows in proportion too.** `pair_up` asks for at most 200 bytes for each member and 50 for each choice, or 450 and 60 with short Text names. A room list or a check asks for at most 400 and 150, or 900 and 160, even if everyone volunteers, once each. That's only measured on groups of up to 735 members.
 - **A mistake's message** says who is at fault, and why.
 
